@@ -1,0 +1,55 @@
+// Boards and moves, and how they're written as text.
+
+pub const max_side = 32
+pub const max_moves = 1_000
+
+// In a rule's pattern this stands for any tile, so no tile can have it as its symbol.
+pub const any_tile: u8 = '?'
+
+// A tile is written as one visible ASCII character.
+pub fn is_symbol(byte: u8) -> Bool { byte is '!'..='~' and byte != any_tile }
+
+pub type Side = Int where 1 <= it <= max_side
+
+// `cells` has each tile's symbol, row by row from the top left.
+pub data Board { width: Side, height: Side, cells: List<u8> } where cells.size == width * height
+
+// Returns none unless the rows make a rectangle of symbols that's within the size limit.
+pub fn Board.parse(rows: [Text]) -> Board? {
+  height = try Side.of(rows.size)
+  width = try Side.of(rows[0].size)
+  var cells = List<u8>()
+  for row in rows {
+    if row.size != width or not row.bytes.all(is_symbol) { return none }
+    cells.extend(row)
+  }
+
+  Board { width, height, cells }
+}
+
+pub fn Board.rows(self) -> List<Text> {
+  List.filled_by(@height, y => @cells[y * @width..(y + 1) * @width].utf8_lossy())
+}
+
+pub table Direction | letter: u8 {
+  up                | 'U'
+  down              | 'D'
+  left              | 'L'
+  right             | 'R'
+}
+
+// Reads moves such as "RRUL". Returns none for any other letter, for no moves, or for too many.
+pub fn parse_moves(letters: Str) -> List<Direction>? {
+  if not (1 <= letters.size <= max_moves) { return none }
+  var moves = List<Direction>()
+  for letter in letters.bytes {
+    moves.push(try Direction.all.first_where(direction => direction.letter == letter))
+  }
+
+  moves
+}
+
+pub fn format_moves(moves: [Direction]) -> Text { moves.map(move => move.letter).utf8_lossy() }
+
+// A starting board, and the moves that are meant to win it.
+pub data Puzzle { start: Board, solution: List<Direction> }

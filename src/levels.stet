@@ -1,0 +1,48 @@
+// The routes for levels.
+import error
+import json { Json }
+import server/http { Created, Reply, Request, Response }
+import server/verbs { Verbs }
+import ./access { Author }
+import ./board { Board, Puzzle }
+import ./state { database, Level, Title }
+
+pub fn add_routes(edit router: http.Router<Text>) { router.write("POST /levels", create) }
+
+data Submission is Json { title: Title, grid: List<Text>, solution: Text }
+
+fn Submission.puzzle(self) -> Puzzle {
+  start = error.check_field(
+    "grid",
+    Board.parse(@grid),
+    "must be 1 to 32 equally long rows of 1 to 32 visible ASCII characters other than ?",
+  )
+  solution = error.check_field(
+    "solution",
+    board.parse_moves(@solution),
+    "must be 1 to 1000 of the letters U, D, L and R",
+  )
+  Puzzle { start, solution }
+}
+
+data LevelView is Json { id: Text, title: Text, author: Text, grid: List<Text>, solution: Text }
+
+fn LevelView.new(id: Str, level: Level) -> LevelView {
+  LevelView {
+    id,
+    title: level.title,
+    author: level.author,
+    grid: level.puzzle.start.rows(),
+    solution: board.format_moves(level.puzzle.solution),
+  }
+}
+
+fn create(author: Author, request: Request, submission: Submission) -> Response {
+  puzzle = submission.puzzle()
+  database.write(request, author.caller, (state, tx) => {
+    id = tx.new_id()
+    level = Level { title: submission.title, author: tx.user_id, puzzle }
+    state.levels.insert(id, level)
+    Created(LevelView(id, level)).respond()
+  })
+}
