@@ -1,4 +1,6 @@
 // Who may do what. Everyone in the studio sees all of its work, so access depends only on roles.
+import json { Json }
+import server/http
 import server/verbs
 
 // A higher role includes the lower ones.
@@ -9,5 +11,14 @@ pub table Role | rank: Int {
   admin        | 3
 }
 
+pub Role is Json
+
+pub fn Role.of_rank(rank: Int) -> Role {
+  Role.all.first_where(role => role.rank == rank) else panic("a member's rank is always a role's")
+}
+
 // A caller who is at least a level author.
 pub type Author = verbs.HasRole<Text, 1>
+
+// A caller who is at least a lead designer. main.stet makes that the role for staff.
+pub type Lead = http.Staff<Text>

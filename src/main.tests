@@ -1,6 +1,6 @@
 // These tests run the real server on a simulated network, disk and clock.
 import json
-import server/scenarios { TestClient, anonymous, as_user }
+import server/scenarios { Reply, TestClient, anonymous, as_user }
 
 fn with_server(scenario: fn()) {
   scenarios.run(main, settings: ["ADMIN_NAME=boss", "ADMIN_PASSWORD=boss password"], scenario)
@@ -15,15 +15,58 @@ fn log_in(name: Str) -> TestClient {
     .with_login(anonymous().post("/login", "name={name}&password={name}+password", :form))
 }
 
+fn member_id(name: Str) -> Text {
+  page = log_in("boss").get("/members")
+  for i in 0..page.int_at("members.size") {
+    if page.text_at("members.{i}.name") == name { return page.text_at("members.{i}.id") }
+  }
+
+  panic("nobody has that name")
+}
+
+fn set_role(by: TestClient, name: Str, role: Str) -> Reply {
+  by.put("/members/{member_id(name)}/role", json.object().put("role", role).finish())
+}
+
+fn hire(name: Str, role: Str) -> TestClient {
+  client = sign_up(name)
+  expect set_role(log_in("boss"), name, role).status() == 204
+  client
+}
+
 // The grid's rows are separated by spaces.
 fn level(title: Str, grid: Str, solution: Str) -> Text {
   rows: List<Text> = grid.words().map(row => copy row)
   json.object().put("title", title).put("grid", rows).put("solution", solution).finish()
 }
 
+test "an account has access only while it has a role" with scenarios {
+  with_server(() => {
+    (lee, ann) = (hire("lee", "lead"), sign_up("ann"))
+    expect anonymous().get("/members").status() == 401
+    expect ann.get("/members").status() == 403
+    expect set_role(lee, "ann", "author").status() == 204
+    expect ann.get("/members").text_at("members.2.role") == "author"
+    expect set_role(lee, "ann", "outsider").status() == 204
+    expect ann.get("/members").status() == 403
+  })
+}
+
+test "nobody gives a role above their own, or changes a superior's" with scenarios {
+  with_server(() => {
+    (lee, ann) = (hire("lee", "lead"), hire("ann", "author"))
+    expect set_role(ann, "ann", "lead").status() == 403
+    expect set_role(lee, "ann", "admin").status() == 403
+    expect set_role(lee, "boss", "author").status() == 403
+    expect set_role(log_in("boss"), "lee", "author").status() == 204
+    expect lee.put("/members/nobody/role", `{"role":"author"}`).status() == 403
+    expect log_in("boss").put("/members/nobody/role", `{"role":"author"}`).status() == 404
+  })
+}
+
 test "a level is submitted with its solution" with scenarios {
   with_server(() => {
-    reply = log_in("boss").post("/levels", level("First", "@.G ...", "RR"))
+    reply = hire("ann", "author").post("/levels", level("First", "@.G ...", "RR"))
     expect reply.status() == 201
     expect reply.json_at("grid") == `["@.G","..."]` and reply.text_at("solution") == "RR"
     expect sign_up("eve").post("/levels", level("First", "@.G", "RR")).status() == 403
