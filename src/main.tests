@@ -1,6 +1,8 @@
 // These tests run the real server on a simulated network, disk and clock.
 import json
+import tasks
 import server/scenarios { Reply, TestClient, anonymous, as_user }
+import ./samples { mine_json }
 
 fn with_server(scenario: fn()) {
   scenarios.run(main, settings: ["ADMIN_NAME=boss", "ADMIN_PASSWORD=boss password"], scenario)
@@ -39,6 +41,8 @@ fn level(title: Str, grid: Str, solution: Str) -> Text {
   rows: List<Text> = grid.words().map(row => copy row)
   json.object().put("title", title).put("grid", rows).put("solution", solution).finish()
 }
+
+fn proposal(version: Int, ruleset: Str) -> Text { "\{\"version\":{version},\"ruleset\":{ruleset}}" }
 
 test "an account has access only while it has a role" with scenarios {
   with_server(() => {
@@ -84,5 +88,37 @@ test "a malformed level is refused, and the reply names the field" with scenario
       reply = boss.post("/levels", body)
       expect reply.status() == 400 and reply.text_at("field") == field
     }
+  })
+}
+
+test "a lead publishes rules, and authors read them" with scenarios {
+  with_server(() => {
+    (lee, ann) = (hire("lee", "lead"), hire("ann", "author"))
+    expect ann.put("/rules", proposal(0, mine_json)).status() == 403
+    expect ann.get("/rules").int_at("version") == 0
+    expect lee.put("/rules", proposal(0, mine_json)).int_at("version") == 1
+
+    published = ann.get("/rules")
+    expect published.text_at("ruleset.rules.1.before") == "@C."
+    expect lee.put("/rules", published.body).int_at("version") == 2
+  })
+}
+
+test "rules with a mistake are refused, and the reply names the field" with scenarios {
+  with_server(() => {
+    reply = hire("lee", "lead").put("/rules", proposal(0, mine_json.replace("@C.", "@X.")))
+    expect reply.status() == 400 and reply.text_at("field") == "ruleset.rules[1].before"
+  })
+}
+
+test "when two leads change the same version at once, only one succeeds" with scenarios {
+  with_server(() => {
+    leads = [hire("lee", "lead"), hire("liz", "lead")]
+    statuses = simulate(only: [], () => {
+      tasks.map_index(2, i => leads[i].put("/rules", proposal(0, mine_json)).status())
+    })
+
+    expect statuses.has(200) and statuses.has(409)
+    expect leads[0].get("/rules").int_at("version") == 1
   })
 }

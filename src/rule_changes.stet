@@ -1,0 +1,47 @@
+// The routes for reading and changing the rules.
+import error
+import json { Json }
+import server/http { Request, Response }
+import server/verbs { Verbs }
+import ./access { Author, Lead }
+import ./ruleset { Ruleset }
+import ./state { database }
+
+pub fn add_routes(edit router: http.Router<Text>) {
+  router.read("GET /rules", show)
+
+  // allow(mass-assignment): a lead is meant to set every field of the ruleset.
+  router.write("PUT /rules", publish)
+}
+
+data Published is Json { version: Int, ruleset: Ruleset }
+
+fn show(_: Author) -> Published {
+  state = database.state()
+  Published { version: state.version, ruleset: state.ruleset }
+}
+
+// `version` is the one that the lead started from, so an edited reply to GET /rules is a Proposal.
+data Proposal is Json { version: Int, ruleset: Ruleset }
+
+fn Proposal.validate(self) {
+  if @ruleset.mistake() is some(mistake) {
+    fail error.with_field(error.bad_request("{mistake.problem}"), "ruleset.{mistake.field}")
+  }
+}
+
+fn Proposal.check_based_on(self, current_version: Int) {
+  if @version != current_version {
+    fail error.conflict("the rules are now at version {current_version}", code: "stale_version")
+  }
+}
+
+fn publish(lead: Lead, request: Request, proposal: Proposal) -> Response {
+  proposal.validate()
+  database.write(request, lead, (state, _) => {
+    proposal.check_based_on(state.version)
+    state.ruleset = proposal.ruleset
+    state.version += 1
+    http.json_of(200, Published { version: state.version, ruleset: state.ruleset })
+  })
+}

@@ -1,0 +1,34 @@
+// A small game that the tests share.
+import json
+import ./board { Board }
+import ./ruleset { Ruleset }
+
+// The player, @, pushes crates and has to collect every gem. Rocks fall.
+pub const mine_json = """
+  \{
+    "tiles": [
+      \{"name": "floor", "symbol": "."},
+      \{"name": "wall", "symbol": "#"},
+      \{"name": "player", "symbol": "@"},
+      \{"name": "crate", "symbol": "C"},
+      \{"name": "rock", "symbol": "o"},
+      \{"name": "gem", "symbol": "G"}
+    ],
+    "rules": [
+      \{"name": "walk", "on": "move", "before": "@.", "after": ".@"},
+      \{"name": "push", "on": "move", "before": "@C.", "after": ".@C"},
+      \{"name": "collect", "on": "move", "before": "@G", "after": ".@"},
+      \{"name": "fall", "on": "chain", "direction": "down", "before": "o.", "after": ".o"}
+    ],
+    "win": [\{"tile": "G", "at_most": 0}]
+  }
+  """
+
+pub fn mine() -> Ruleset {
+  json.decode<Ruleset>(mine_json) catch _ { panic("bad sample") }
+}
+
+// The rows are separated by spaces.
+pub fn grid(rows: Str) -> Board {
+  Board.parse(rows.words().map(row => copy row)) else panic("bad grid")
+}
