@@ -31,11 +31,11 @@ pub fn Board.rows(self) -> List<Text> {
   List.filled_by(@height, y => @cells[y * @width..(y + 1) * @width].utf8_lossy())
 }
 
-pub table Direction | letter: u8 {
-  up                | 'U'
-  down              | 'D'
-  left              | 'L'
-  right             | 'R'
+pub table Direction | letter: u8 | dx: Int | dy: Int {
+  up                | 'U'        | 0       | -1
+  down              | 'D'        | 0       | 1
+  left              | 'L'        | -1      | 0
+  right             | 'R'        | 1       | 0
 }
 
 // Reads moves such as "RRUL". Returns none for any other letter, for no moves, or for too many.

@@ -1,7 +1,7 @@
 // A small game that the tests share.
 import json
 import ./board { Board }
-import ./ruleset { Ruleset }
+import ./ruleset { Orientation, Pattern, Rule, Ruleset, Trigger }
 
 // The player, @, pushes crates and has to collect every gem. Rocks fall.
 pub const mine_json = """
@@ -31,4 +31,8 @@ pub fn mine() -> Ruleset {
 // The rows are separated by spaces.
 pub fn grid(rows: Str) -> Board {
   Board.parse(rows.words().map(row => copy row)) else panic("bad grid")
+}
+
+pub fn rule(on: Trigger, direction: Orientation, before: Pattern, after: Pattern) -> Rule {
+  Rule { name: "test", on, direction, before, after }
 }
