@@ -1,0 +1,66 @@
+// Chain reactions, and how one that would never end is stopped.
+import ./board { Board, Direction }
+import ./rewrite { step }
+import ./ruleset { Ruleset }
+
+pub type Ending = settled | repeated_board | step_limit
+
+// `steps` counts the steps that changed the board, and `board` is where they left it.
+pub data Reaction { board: Board, steps: Int, ending: Ending }
+
+// The board after `n` steps of a chain reaction that nothing stops.
+spec fn after(ruleset: Ruleset, start: Board, move: Direction, n: Int) -> Board {
+  if n <= 0 {
+    start
+  } else {
+    step(ruleset.rules, :chain, after(ruleset, start, move, n - 1), move)
+  }
+}
+
+// Runs the chain rules until a step changes nothing, returns to an earlier board, or would be one
+// more than the limit allows.
+pub fn react(ruleset: Ruleset, start: Board, move: Direction) -> Reaction {
+  claim terminates
+  claim 0 <= result.steps <= ruleset.step_limit
+  claim result.board == after(ruleset, start, move, result.steps)
+
+  // It doesn't go on past a repeat, and it reports one just when the last board is one.
+  claim every j in 0..result.steps {
+    every i in 0..j {
+      after(ruleset, start, move, i) != after(ruleset, start, move, j)
+    }
+  }
+
+  claim (result.ending is :repeated_board)
+    == any i in 0..result.steps { after(ruleset, start, move, i) == result.board }
+
+  // It's called settled just when nothing more would happen, and isn't stopped before the limit.
+  claim (result.ending is :settled)
+    == (step(ruleset.rules, :chain, result.board, move) == result.board)
+  claim if result.ending is :step_limit { result.steps == ruleset.step_limit }
+
+  var board = copy start, steps = 0, earlier = Set<Board>()
+  loop {
+    decreases ruleset.step_limit - steps
+    invariant 0 <= steps <= ruleset.step_limit and board == after(ruleset, start, move, steps)
+    invariant every i in 0..steps { earlier.has(after(ruleset, start, move, i)) }
+    invariant every seen in earlier {
+      any i in 0..steps { after(ruleset, start, move, i) == seen }
+    }
+
+    invariant every seen in earlier { step(ruleset.rules, :chain, seen, move) != seen }
+    invariant every j in 0..steps {
+      every i in 0..j {
+        after(ruleset, start, move, i) != after(ruleset, start, move, j)
+      }
+    }
+
+    if earlier.has(board) { return Reaction { board, steps, ending: :repeated_board } }
+    next = step(ruleset.rules, :chain, board, move)
+    if next == board { return Reaction { board, steps, ending: :settled } }
+    if steps == ruleset.step_limit { return Reaction { board, steps, ending: :step_limit } }
+    earlier.add(board)
+    board = next
+    steps += 1
+  }
+}
