@@ -1,8 +1,9 @@
 // A slow, plain version of the game, written from README.md, and random games to compare it on. It
 // shares only types with the real code.
 import random
-import ./board { Board, Direction }
-import ./ruleset { Orientation, Rule, Trigger }
+import ./board { Board, Direction, Puzzle }
+import ./replay { Frame, Status }
+import ./ruleset { Goal, Orientation, Rule, Ruleset, Tile, Trigger }
 
 const headings = [("up", 0, -1), ("down", 0, 1), ("left", -1, 0), ("right", 1, 0)]
 
@@ -46,6 +47,51 @@ fn line_from(board: Board, first: Int, dx: Int, dy: Int, length: Int) -> List<In
   line
 }
 
+pub fn play(ruleset: Ruleset, puzzle: Puzzle) -> List<Frame> {
+  var frame = Frame { board: puzzle.start, status: score(ruleset, puzzle.start), chain_steps: 0 }
+  for cell in puzzle.start.cells {
+    if not ruleset.tiles.any(tile => tile.symbol.has(cell)) { frame.status = :unknown_tile }
+  }
+
+  var frames: List<Frame> = [frame]
+  for move in puzzle.solution {
+    if frame.status is :not_won {
+      frame = make_move(ruleset, frame.board, move)
+      frames.push(frame)
+    }
+  }
+
+  frames
+}
+
+fn make_move(ruleset: Ruleset, start: Board, move: Direction) -> Frame {
+  var boards: List<Board> = [step(ruleset.rules, :move, start, move)]
+  loop {
+    chain_steps = boards.size - 1
+    board = copy boards[chain_steps]
+    next = step(ruleset.rules, :chain, board, move)
+    if next == board {
+      return Frame { board, status: score(ruleset, board), chain_steps }
+    }
+
+    if boards.size > ruleset.step_limit { return Frame { board, status: :step_limit, chain_steps } }
+    if boards.has(next) {
+      return Frame { board: next, status: :repeated_board, chain_steps: chain_steps + 1 }
+    }
+
+    boards.push(next)
+  }
+}
+
+fn score(ruleset: Ruleset, board: Board) -> Status {
+  is_won = ruleset.win.all(goal => {
+    count = board.cells.utf8_lossy().count(goal.tile)
+    goal.at_least <= count <= (goal.at_most else count)
+  })
+
+  if is_won { :won } else { :not_won }
+}
+
 fn random_text(edit rng: random.Rng, alphabet: Str, size: Int) -> Text {
   List.filled_by(size, _ => alphabet[rng.below(alphabet.size)]).utf8_lossy()
 }
@@ -65,4 +111,21 @@ pub fn random_rule(edit rng: random.Rng) -> Rule {
     before: random_text(edit rng, "abc?", size),
     after: random_text(edit rng, "abc?", size),
   }
+}
+
+// One in ten lacks the tile c.
+pub fn random_ruleset(edit rng: random.Rng) -> Ruleset {
+  symbols = if rng.below(10) == 0 { "a b" } else { "a b c" }
+  at_least = rng.below(4)
+  Ruleset {
+    tiles: symbols.words().map(symbol => Tile { name: symbol, symbol }),
+    rules: List.filled_by(1 + rng.below(8), _ => random_rule(edit rng)),
+    win: [Goal { tile: "a", at_least, at_most: at_least + rng.below(2) }],
+    step_limit: 1 + rng.below(8),
+  }
+}
+
+pub fn random_puzzle(edit rng: random.Rng) -> Puzzle {
+  solution = List.filled_by(1 + rng.below(6), _ => Direction.all[rng.below(4)])
+  Puzzle { start: random_board(edit rng, 4), solution }
 }

@@ -1,6 +1,6 @@
 // A small game that the tests share.
 import json
-import ./board { Board }
+import ./board { Board, Puzzle }
 import ./ruleset { Orientation, Pattern, Rule, Ruleset, Trigger }
 
 // The player, @, pushes crates and has to collect every gem. Rocks fall.
@@ -31,6 +31,10 @@ pub fn mine() -> Ruleset {
 // The rows are separated by spaces.
 pub fn grid(rows: Str) -> Board {
   Board.parse(rows.words().map(row => copy row)) else panic("bad grid")
+}
+
+pub fn puzzle(rows: Str, moves: Str) -> Puzzle {
+  Puzzle { start: grid(rows), solution: board.parse_moves(moves) else panic("bad moves") }
 }
 
 pub fn rule(on: Trigger, direction: Orientation, before: Pattern, after: Pattern) -> Rule {
