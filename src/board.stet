@@ -27,6 +27,14 @@ pub fn Board.parse(rows: [Text]) -> Board? {
   Board { width, height, cells }
 }
 
+// The position in `cells` of the tile in column x of row y.
+pub fn Board.cell_at(self, x: Int, y: Int) -> Int {
+  require 0 <= x < @width and 0 <= y < @height
+  claim 0 <= result < @cells.size
+
+  y * @width + x
+}
+
 pub fn Board.rows(self) -> List<Text> {
   List.filled_by(@height, y => @cells[y * @width..(y + 1) * @width].utf8_lossy())
 }
@@ -38,8 +46,10 @@ pub table Direction | letter: u8 | dx: Int | dy: Int {
   right             | 'R'        | 1       | 0
 }
 
+pub type Moves = List<Direction> where it.size <= max_moves
+
 // Reads moves such as "RRUL". Returns none for any other letter, for no moves, or for too many.
-pub fn parse_moves(letters: Str) -> List<Direction>? {
+pub fn parse_moves(letters: Str) -> Moves? {
   if not (1 <= letters.size <= max_moves) { return none }
   var moves = List<Direction>()
   for letter in letters.bytes {
@@ -52,4 +62,4 @@ pub fn parse_moves(letters: Str) -> List<Direction>? {
 pub fn format_moves(moves: [Direction]) -> Text { moves.map(move => move.letter).utf8_lossy() }
 
 // A starting board, and the moves that are meant to win it.
-pub data Puzzle { start: Board, solution: List<Direction> }
+pub data Puzzle { start: Board, solution: Moves }

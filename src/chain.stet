@@ -43,6 +43,7 @@ pub fn react(ruleset: Ruleset, start: Board, move: Direction) -> Reaction {
   loop {
     decreases ruleset.step_limit - steps
     invariant 0 <= steps <= ruleset.step_limit and board == after(ruleset, start, move, steps)
+    invariant earlier.size <= steps
     invariant every i in 0..steps { earlier.has(after(ruleset, start, move, i)) }
     invariant every seen in earlier {
       any i in 0..steps { after(ruleset, start, move, i) == seen }

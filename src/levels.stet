@@ -5,9 +5,13 @@ import server/http { Created, Reply, Request, Response }
 import server/verbs { Verbs }
 import ./access { Author }
 import ./board { Board, Puzzle }
-import ./state { database, Level, Title }
+import ./state { database, Title }
+import ./views { LevelView }
 
-pub fn add_routes(edit router: http.Router<Text>) { router.write("POST /levels", create) }
+pub fn add_routes(edit router: http.Router<Text>) {
+  router.write("POST /levels", create)
+  router.read("GET /levels/:id", show)
+}
 
 data Submission is Json { title: Title, grid: List<Text>, solution: Text }
 
@@ -25,24 +29,15 @@ fn Submission.puzzle(self) -> Puzzle {
   Puzzle { start, solution }
 }
 
-data LevelView is Json { id: Text, title: Text, author: Text, grid: List<Text>, solution: Text }
-
-fn LevelView.new(id: Str, level: Level) -> LevelView {
-  LevelView {
-    id,
-    title: level.title,
-    author: level.author,
-    grid: level.puzzle.start.rows(),
-    solution: board.format_moves(level.puzzle.solution),
-  }
-}
-
 fn create(author: Author, request: Request, submission: Submission) -> Response {
   puzzle = submission.puzzle()
   database.write(request, author.caller, (state, tx) => {
     id = tx.new_id()
-    level = Level { title: submission.title, author: tx.user_id, puzzle }
-    state.levels.insert(id, level)
+    level = state.save_level(id, submission.title, tx.user_id, puzzle)
     Created(LevelView(id, level)).respond()
   })
+}
+
+fn show(_: Author, id: Str) -> LevelView {
+  LevelView(id, error.found(database.state().levels.get(id)))
 }

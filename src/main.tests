@@ -44,6 +44,25 @@ fn level(title: Str, grid: Str, solution: Str) -> Text {
 
 fn proposal(version: Int, ruleset: Str) -> Text { "\{\"version\":{version},\"ruleset\":{ruleset}}" }
 
+// Hires a lead, who publishes the sample game as version 1, and an author.
+fn open_studio() -> (TestClient, TestClient) {
+  lee = hire("lee", "lead")
+  expect lee.put("/rules", proposal(0, mine_json)).status() == 200
+  (lee, hire("ann", "author"))
+}
+
+// Returns the new level's id.
+fn submit(author: TestClient, title: Str, grid: Str, solution: Str) -> Text {
+  author.post("/levels", level(title, grid, solution)).text_at("id")
+}
+
+fn is_playable(client: TestClient, id: Str) -> Bool {
+  client.get("/levels/{id}").json_at("verdict.playable") == "true"
+}
+
+// The sample game, except that crates can't be pushed.
+fn heavy_crates() -> Text { mine_json.replace(`".@C"`, `"@C."`) }
+
 test "an account has access only while it has a role" with scenarios {
   with_server(() => {
     (lee, ann) = (hire("lee", "lead"), sign_up("ann"))
@@ -120,5 +139,47 @@ test "when two leads change the same version at once, only one succeeds" with sc
 
     expect statuses.has(200) and statuses.has(409)
     expect leads[0].get("/rules").int_at("version") == 1
+  })
+}
+
+test "a level is playable only if its solution wins, and is kept either way" with scenarios {
+  with_server(() => {
+    (_, ann) = open_studio()
+    for (grid, solution, verdict) in [
+      ("@.G", "RR", `{"playable":true,"won_early":false,"status":"won","moves_played":2}`),
+      ("@G.", "RR", `{"playable":true,"won_early":true,"status":"won","moves_played":1}`),
+      ("@..", "RR", `{"playable":false,"won_early":true,"status":"won","moves_played":0}`),
+      ("@.G", "RL", `{"playable":false,"won_early":false,"status":"not_won","moves_played":2}`),
+      ("@XG", "R", `{"playable":false,"won_early":false,"status":"unknown_tile","moves_played":0}`),
+    ] {
+      expect ann.get("/levels/{submit(ann, "Level", grid, solution)}").json_at("verdict") == verdict
+    }
+
+    expect ann.get("/levels/nothing").status() == 404
+  })
+}
+
+test "publishing rules replays every level" with scenarios {
+  with_server(() => {
+    (lee, ann) = open_studio()
+    (walk, push) = (submit(ann, "Walk", "@.G", "RR"), submit(ann, "Push", "@C. #G#", "RD"))
+    expect is_playable(ann, walk) and is_playable(ann, push)
+    expect lee.put("/rules", proposal(1, heavy_crates())).status() == 200
+    expect is_playable(ann, walk) and not is_playable(ann, push)
+    expect lee.put("/rules", proposal(2, mine_json)).status() == 200
+    expect is_playable(ann, walk) and is_playable(ann, push)
+  })
+}
+
+// This runs many times, with a crash, a power loss or a disk fault at each write in turn.
+test "whatever fails, the rules and the verdicts change together" with scenarios {
+  with_server(() => {
+    (lee, ann) = open_studio()
+    ids = List.filled_by(3, _ => submit(ann, "Push", "@C. #G#", "RD"))
+    reply = simulate(() => lee.put("/rules", proposal(1, heavy_crates())))
+
+    version = ann.get("/rules").int_at("version")
+    if reply.end is :status(200) { expect version == 2 }
+    for id in ids { expect is_playable(ann, id) == (version == 1) }
   })
 }

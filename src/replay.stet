@@ -112,6 +112,8 @@ pub spec fn wins_at(ruleset: Ruleset, puzzle: Puzzle, n: Int) -> Bool {
 }
 
 pub fn judge(ruleset: Ruleset, puzzle: Puzzle) -> Verdict {
+  claim terminates
+  claim never panics
   claim if result.is_playable() { wins_at(ruleset, puzzle, result.moves_played) }
   claim every n: Int {
     if wins_at(ruleset, puzzle, n) { result.is_playable() }

@@ -40,8 +40,7 @@ fn publish(lead: Lead, request: Request, proposal: Proposal) -> Response {
   proposal.validate()
   database.write(request, lead, (state, _) => {
     proposal.check_based_on(state.version)
-    state.ruleset = proposal.ruleset
-    state.version += 1
+    state.publish(proposal.ruleset)
     http.json_of(200, Published { version: state.version, ruleset: state.ruleset })
   })
 }

@@ -3,23 +3,65 @@ import server/saved_state { Tx }
 import server/store
 import ./access { Role }
 import ./board { Puzzle }
+import ./replay { judge, Verdict }
 import ./ruleset { Ruleset }
 
 pub type Title = Text where 1 <= it.char_count() <= 200
 
-// `author` is the id of the member who submitted it.
-pub data Level { title: Title, author: Text, puzzle: Puzzle }
+// `author` is the id of the member who submitted it, and `verdict` is under the current rules.
+pub data Level { title: Title, author: Text, puzzle: Puzzle, verdict: Verdict }
 
 // `version` counts the rulesets that have been published.
 pub type State {
-  pub version: Int = 0,
-  pub ruleset: Ruleset = Ruleset.empty(),
-  pub levels: store.Table<Text, Level> = store.Table(),
+  pub readonly version: Int = 0,
+  pub readonly ruleset: Ruleset = Ruleset.empty(),
+  pub readonly levels: store.Table<Text, Level> = store.Table(),
 }
 
 pub State is store.Tables
 
 pub const database = saved_state.Database<State>.new()
+
+// Every stored verdict is what a replay would give now. `State.rules` has each change prove this.
+spec fn State.is_up_to_date(self) -> Bool {
+  every id: Text {
+    if @levels.row(id) is some(level) { level.verdict == judge(@ruleset, level.puzzle) }
+  }
+}
+
+pub proof fn new_state_is_up_to_date() { claim State {}.is_up_to_date() }
+
+// Adds a level, or replaces the one with this id.
+pub fn State.save_level(edit self, id: Str, title: Title, author: Str, puzzle: Puzzle) -> Level {
+  claim if (old self).is_up_to_date() { @is_up_to_date() }
+
+  level = Level { title, author, puzzle, verdict: judge(@ruleset, puzzle) }
+  @levels.put(id, level)
+  level
+}
+
+// Replaces the rules, and every level's verdict along with them.
+pub fn State.publish(edit self, proposed: Ruleset) {
+  claim @is_up_to_date()
+
+  ids = @levels.keys_in(:all)
+  for done, id in ids {
+    invariant every other: Text {
+      (@levels.row(other) is none) == ((old @levels).row(other) is none)
+    }
+
+    invariant every i in 0..done {
+      @levels.row(ids[i]) is some(earlier) and earlier.verdict == judge(proposed, earlier.puzzle)
+    }
+
+    level = @levels.get(id) else panic("the id came from this table")
+    verdict = judge(proposed, level.puzzle)
+    if verdict != level.verdict { @levels.put(id, Level { ..level, verdict }) }
+  }
+
+  @ruleset = proposed
+  @version += 1
+}
 
 pub State is saved_state.Stored {
   keeps_members = true
@@ -36,5 +78,10 @@ pub State is saved_state.Stored {
     true_author =
       levels.all_new_values(before.levels, level => level.author, id => id == tx.user_id)
     tx.guard_rule("a level's author is the member who submitted it", true_author)
+
+    // Only tests skip the proof, as package.stet says.
+    if not tx.skips_proof {
+      proved require if before.is_up_to_date() { after.is_up_to_date() }
+    }
   }
 }
