@@ -1,6 +1,7 @@
 // Who may do what. Everyone in the studio sees all of its work, so access depends only on roles.
 import json { Json }
 import server/http
+import server/saved_state { Tx }
 import server/verbs
 
 // A higher role includes the lower ones.
@@ -22,3 +23,8 @@ pub type Author = verbs.HasRole<Text, 1>
 
 // A caller who is at least a lead designer. main.stet makes that the role for staff.
 pub type Lead = http.Staff<Text>
+
+// Whether the member who is making this change may edit or delete a level by this author.
+pub fn may_change_level(tx: Tx, author_id: Str) -> Bool {
+  tx.role >= Role.lead.rank or (tx.role >= Role.author.rank and tx.user_id == author_id)
+}

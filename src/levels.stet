@@ -2,15 +2,22 @@
 import error
 import json { Json }
 import server/http { Created, Reply, Request, Response }
+import server/saved_state { Tx }
 import server/verbs { Verbs }
 import ./access { Author }
 import ./board { Board, Puzzle }
-import ./state { database, Title }
-import ./views { LevelView }
+import ./paging { PageSize }
+import ./replay
+import ./state { database, Level, State, Title }
+import ./views { FrameView, LevelView, VerdictView }
 
 pub fn add_routes(edit router: http.Router<Text>) {
   router.write("POST /levels", create)
+  router.read("GET /levels", list)
   router.read("GET /levels/:id", show)
+  router.read("GET /levels/:id/replay", show_replay)
+  router.write("PUT /levels/:id", revise)
+  router.write("DELETE /levels/:id", delete)
 }
 
 data Submission is Json { title: Title, grid: List<Text>, solution: Text }
@@ -40,4 +47,60 @@ fn create(author: Author, request: Request, submission: Submission) -> Response 
 
 fn show(_: Author, id: Str) -> LevelView {
   LevelView(id, error.found(database.state().levels.get(id)))
+}
+
+// `playable` keeps only the levels that are, or aren't.
+data Search is http.Query { from: Text = "", limit: PageSize = 50, playable: Bool? }
+
+data LevelPage { rules_version: Int, levels: List<LevelView>, next: Text? }
+LevelPage is Json { writes_null = true }
+
+fn list(_: Author, request: Request, search: Search) -> LevelPage {
+  database.read(request, state => {
+    page = state.levels.all().page(search.from, search.limit, (id, level) => {
+      if search.playable is some(wanted) and level.verdict.is_playable() != wanted { return none }
+      LevelView(id, level)
+    })
+
+    LevelPage { rules_version: state.version, levels: page.items, next: page.next }
+  })
+}
+
+data ReplayView is Json { rules_version: Int, verdict: VerdictView, frames: List<FrameView> }
+
+fn show_replay(_: Author, request: Request, id: Str) -> ReplayView {
+  database.read(request, state => {
+    level = error.found(state.levels.get(id))
+    ReplayView {
+      rules_version: state.version,
+      verdict: VerdictView(level.verdict, level.puzzle),
+      frames: replay.play(state.ruleset, level.puzzle).map(frame => FrameView(frame)),
+    }
+  })
+}
+
+fn level_to_change(state: State, tx: Tx, id: Str) -> Level {
+  level = error.found(state.levels.get(id))
+  if not access.may_change_level(tx, level.author) {
+    fail error.forbidden("only its author or a lead can change a level", code: "not_yours")
+  }
+
+  level
+}
+
+fn revise(author: Author, request: Request, id: Str, submission: Submission) -> Response {
+  puzzle = submission.puzzle()
+  database.write(request, author.caller, (state, tx) => {
+    earlier = level_to_change(state, tx, id)
+    level = state.save_level(id, submission.title, earlier.author, puzzle)
+    http.json_of(200, LevelView(id, level))
+  })
+}
+
+fn delete(author: Author, request: Request, id: Str) -> Response {
+  database.write(request, author.caller, (state, tx) => {
+    _ = level_to_change(state, tx, id)
+    state.remove_level(id)
+    http.empty(204)
+  })
 }

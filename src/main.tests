@@ -1,7 +1,7 @@
 // These tests run the real server on a simulated network, disk and clock.
 import json
 import tasks
-import server/scenarios { Reply, TestClient, anonymous, as_user }
+import server/scenarios { Reply, TestClient, anonymous, as_user, kill, start }
 import ./samples { mine_json }
 
 fn with_server(scenario: fn()) {
@@ -181,5 +181,60 @@ test "whatever fails, the rules and the verdicts change together" with scenarios
     version = ann.get("/rules").int_at("version")
     if reply.end is :status(200) { expect version == 2 }
     for id in ids { expect is_playable(ann, id) == (version == 1) }
+  })
+}
+
+test "levels are listed in pages, and by whether they're playable" with scenarios {
+  with_server(() => {
+    (_, ann) = open_studio()
+    ids = ["R", "L", "R"].map(solution => submit(ann, "Level", "@G", solution))
+    first = ann.get("/levels?limit=2")
+    expect first.int_at("levels.size") == 2 and first.text_at("levels.0.id") == ids[0]
+
+    second = ann.get("/levels?limit=2&from={first.text_at("next")}")
+    expect second.text_at("levels.0.id") == ids[2] and second.json_at("next") == "null"
+    expect ann.get("/levels?playable=true").int_at("levels.size") == 2
+
+    broken = ann.get("/levels?playable=false")
+    expect broken.int_at("levels.size") == 1 and broken.text_at("levels.0.id") == ids[1]
+  })
+}
+
+test "a replay shows each board, and is the same after a restart" with scenarios {
+  with_server(() => {
+    (_, ann) = open_studio()
+    id = submit(ann, "Rock", "o.. @.G ...", "RR")
+    replay = ann.get("/levels/{id}/replay")
+    expect replay.int_at("frames.size") == 3
+    expect replay.json_at("frames.1")
+      == `{"board":["...",".@G","o.."],"status":"not_won","chain_steps":2}`
+
+    kill()
+    start([])
+    expect ann.get("/levels/{id}/replay").body == replay.body
+  })
+}
+
+test "a revised level is played again" with scenarios {
+  with_server(() => {
+    (_, ann) = open_studio()
+    id = submit(ann, "Walk", "@G", "R")
+    expect ann.put("/levels/{id}", level("Longer walk", "@.G", "R")).status() == 200
+    expect not is_playable(ann, id)
+    expect ann.put("/levels/{id}", level("Longer walk", "@.G", "RR")).status() == 200
+    expect is_playable(ann, id) and ann.get("/levels/{id}").text_at("title") == "Longer walk"
+    expect ann.put("/levels/nothing", level("Walk", "@G", "R")).status() == 404
+  })
+}
+
+test "only its author or a lead changes a level" with scenarios {
+  with_server(() => {
+    (lee, ann) = open_studio()
+    bo = hire("bo", "author")
+    (path, revision) = ("/levels/{submit(ann, "Walk", "@G", "R")}", level("Mine", "G@", "L"))
+    expect bo.put(path, revision).status() == 403 and bo.delete(path).status() == 403
+    expect lee.put(path, revision).text_at("author") == member_id("ann")
+    expect ann.delete(path).status() == 204 and ann.get(path).status() == 404
+    expect lee.delete("/levels/{submit(bo, "Walk", "@G", "R")}").status() == 204
   })
 }

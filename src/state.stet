@@ -40,6 +40,8 @@ pub fn State.save_level(edit self, id: Str, title: Title, author: Str, puzzle: P
   level
 }
 
+pub fn State.remove_level(edit self, id: Str) { @levels.remove(id) }
+
 // Replaces the rules, and every level's verdict along with them.
 pub fn State.publish(edit self, proposed: Ruleset) {
   claim @is_up_to_date()
@@ -78,6 +80,20 @@ pub State is saved_state.Stored {
     true_author =
       levels.all_new_values(before.levels, level => level.author, id => id == tx.user_id)
     tx.guard_rule("a level's author is the member who submitted it", true_author)
+
+    is_permitted = levels.all_changes(before.levels, (_, old_level, new_level) => {
+      level = old_level else new_level else return true
+      access.may_change_level(tx, level.author)
+    })
+
+    tx.guard_rule("only its author or a lead changes a level", is_permitted)
+
+    // Each rule change replays them all, so this bounds its work.
+    tx.guard_rule(
+      "the workshop has at most 5,000 levels",
+      levels.size() <= 5_000,
+      message: "The workshop already has 5,000 levels.",
+    )
 
     // Only tests skip the proof, as package.stet says.
     if not tx.skips_proof {

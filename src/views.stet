@@ -1,7 +1,7 @@
 // How levels and their verdicts look in replies.
 import json { Json }
 import ./board { Puzzle }
-import ./replay { Status, Verdict }
+import ./replay { Frame, Status, Verdict }
 import ./state { Level }
 
 pub data VerdictView is Json { playable: Bool, won_early: Bool, status: Status, moves_played: Int }
@@ -13,6 +13,12 @@ pub fn VerdictView.new(verdict: Verdict, puzzle: Puzzle) -> VerdictView {
     status: verdict.status,
     moves_played: verdict.moves_played,
   }
+}
+
+pub data FrameView is Json { board: List<Text>, status: Status, chain_steps: Int }
+
+pub fn FrameView.new(frame: Frame) -> FrameView {
+  FrameView { board: frame.board.rows(), status: frame.status, chain_steps: frame.chain_steps }
 }
 
 pub data LevelView is Json {

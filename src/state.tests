@@ -1,0 +1,50 @@
+// These tests break each rule in `State.rules` on purpose. The routes never do, so nothing else
+// would notice if a rule were weakened or removed.
+import ./samples { mine, puzzle }
+
+fn add_level(edit state: State, id: Str, author: Str) {
+  _ = state.save_level(id, "Walk", author, puzzle("@G", "R"))
+}
+
+// Returns whether the rules allow this edit, starting from a State with one level, by Ann.
+fn is_allowed(user_id: Str, role: Role, make_edit: fn(edit State)) -> Bool {
+  var before = State {}
+  add_level(edit before, "first", "ann")
+  var after = copy before, tx = saved_state.fake_tx(user_id, Moment.epoch(), role.rank)
+  make_edit(edit after)
+  saved_state.run_rules(before, after, edit tx)
+  tx.broken_rule is none
+}
+
+test "only a lead changes the rules, and they get the next version" {
+  expect is_allowed("lee", :lead, state => state.publish(mine()))
+  expect not is_allowed("ann", :author, state => state.publish(mine()))
+  expect not is_allowed("lee", :lead, state => state.ruleset = mine())
+}
+
+test "a level's author is the member who submitted it" {
+  expect is_allowed("bo", :author, state => add_level(edit state, "second", "bo"))
+  expect not is_allowed("lee", :lead, state => add_level(edit state, "second", "ann"))
+}
+
+test "only its author or a lead changes a level" {
+  expect is_allowed("ann", :author, state => state.remove_level("first"))
+  expect is_allowed("lee", :lead, state => state.remove_level("first"))
+  expect not is_allowed("ann", :outsider, state => state.remove_level("first"))
+  expect not is_allowed("bo", :author, state => state.remove_level("first"))
+  expect not is_allowed("bo", :author, state => add_level(edit state, "first", "bo"))
+  expect not is_allowed("eve", :outsider, state => add_level(edit state, "second", "eve"))
+}
+
+test "the workshop has at most 5,000 levels" {
+  expect is_allowed(
+    "ann",
+    :author,
+    state => for i in 1..5_000 { add_level(edit state, "{i}", "ann") },
+  )
+  expect not is_allowed(
+    "ann",
+    :author,
+    state => for i in 0..5_000 { add_level(edit state, "{i}", "ann") },
+  )
+}
