@@ -238,3 +238,45 @@ test "only its author or a lead changes a level" with scenarios {
     expect lee.delete("/levels/{submit(bo, "Walk", "@G", "R")}").status() == 204
   })
 }
+
+test "a preview reports what would break, changes nothing, and matches the publishing"
+    with scenarios {
+  with_server(() => {
+    (lee, ann) = open_studio()
+    push = submit(ann, "Push", "@.C. ##G#", "RRD")
+    _ = submit(ann, "Walk", "@.G", "RR")
+    expect ann.post("/rules/preview", proposal(1, heavy_crates())).status() == 403
+    expect lee.post("/rules/preview", proposal(0, heavy_crates())).status() == 409
+
+    preview = lee.post("/rules/preview", proposal(1, heavy_crates()))
+    expect preview.int_at("report.levels_replayed") == 2
+    expect preview.int_at("report.broken.size") == 1
+      and preview.text_at("report.broken.0.id") == push
+    expect preview.int_at("report.broken.0.first_difference.move") == 2
+    expect preview.text_at("report.broken.0.first_difference.direction") == "R"
+    expect preview.text_at("report.broken.0.first_difference.before.board.0") == "..@C"
+    expect preview.text_at("report.broken.0.first_difference.after.board.0") == ".@C."
+    expect ann.get("/rules").int_at("version") == 1 and is_playable(ann, push)
+
+    published = lee.put("/rules", proposal(1, heavy_crates()))
+    expect published.json_at("report") == preview.json_at("report")
+  })
+}
+
+test "a preview reports early wins and runaway chain reactions" with scenarios {
+  with_server(() => {
+    (lee, ann) = open_studio()
+    (early, endless) =
+      (submit(ann, "Two gems", "@GG", "RR"), submit(ann, "Rock", "@G.G oC##", "RRR"))
+    ruleset = mine_json
+      .replace(`"at_most": 0`, `"at_most": 1`)
+      .replace(`"down", "before": "o.", "after": ".o"`, `"any", "before": "oC", "after": "Co"`)
+
+    preview = lee.post("/rules/preview", proposal(1, ruleset))
+    expect preview.int_at("report.won_early.size") == 1
+    expect preview.text_at("report.won_early.0.id") == early
+    expect preview.int_at("report.won_early.0.after.moves_played") == 1
+    expect preview.text_at("report.broken.0.id") == endless
+    expect preview.text_at("report.broken.0.after.status") == "repeated_board"
+  })
+}

@@ -92,6 +92,17 @@ fn score(ruleset: Ruleset, board: Board) -> Status {
   if is_won { :won } else { :not_won }
 }
 
+pub fn first_difference(before: [Frame], after: [Frame]) -> Int? {
+  for move in 0..max(before.size, after.size) {
+    (old_frame, new_frame) = (before.get(move), after.get(move))
+    if old_frame?.board != new_frame?.board or old_frame?.status != new_frame?.status {
+      return move
+    }
+  }
+
+  none
+}
+
 fn random_text(edit rng: random.Rng, alphabet: Str, size: Int) -> Text {
   List.filled_by(size, _ => alphabet[rng.below(alphabet.size)]).utf8_lossy()
 }

@@ -4,6 +4,7 @@ import json { Json }
 import server/http { Request, Response }
 import server/verbs { Verbs }
 import ./access { Author, Lead }
+import ./report { Report }
 import ./ruleset { Ruleset }
 import ./state { database }
 
@@ -12,6 +13,9 @@ pub fn add_routes(edit router: http.Router<Text>) {
 
   // allow(mass-assignment): a lead is meant to set every field of the ruleset.
   router.write("PUT /rules", publish)
+
+  // allow(mass-assignment): nothing is saved.
+  router.read("POST /rules/preview", preview)
 }
 
 data Published is Json { version: Int, ruleset: Ruleset }
@@ -36,11 +40,23 @@ fn Proposal.check_based_on(self, current_version: Int) {
   }
 }
 
+// `version` is the one that's now in force.
+data Answer is Json { version: Int, report: Report }
+
+fn preview(_: Lead, request: Request, proposal: Proposal) -> Answer {
+  proposal.validate()
+  database.read(request, state => {
+    proposal.check_based_on(state.version)
+    Answer { version: state.version, report: Report(state, proposal.ruleset) }
+  })
+}
+
 fn publish(lead: Lead, request: Request, proposal: Proposal) -> Response {
   proposal.validate()
   database.write(request, lead, (state, _) => {
     proposal.check_based_on(state.version)
+    report = Report(state, proposal.ruleset)
     state.publish(proposal.ruleset)
-    http.json_of(200, Published { version: state.version, ruleset: state.ruleset })
+    http.json_of(200, Answer { version: state.version, report })
   })
 }

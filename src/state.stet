@@ -20,6 +20,8 @@ pub type State {
 
 pub State is store.Tables
 
+pub fn State.new() -> State { State {} }
+
 pub const database = saved_state.Database<State>.new()
 
 // Every stored verdict is what a replay would give now. `State.rules` has each change prove this.
