@@ -7,6 +7,7 @@ import server/verbs { Verbs }
 import ./access { Author }
 import ./board { Board, Puzzle }
 import ./paging { PageSize }
+import ./prepared { Playthrough }
 import ./replay
 import ./state { database, Level, State, Title }
 import ./views { FrameView, LevelView, VerdictView }
@@ -36,11 +37,16 @@ fn Submission.puzzle(self) -> Puzzle {
   Puzzle { start, solution }
 }
 
+fn Submission.play(self, request: Request) -> Playthrough {
+  puzzle = @puzzle()
+  database.read(request, state => Playthrough(state.ruleset, puzzle))
+}
+
 fn create(author: Author, request: Request, submission: Submission) -> Response {
-  puzzle = submission.puzzle()
+  played = submission.play(request)
   database.write(request, author.caller, (state, tx) => {
     id = tx.new_id()
-    level = state.save_level(id, submission.title, tx.user_id, puzzle)
+    level = state.save_level(id, submission.title, tx.user_id, played)
     Created(LevelView(id, level)).respond()
   })
 }
@@ -89,10 +95,10 @@ fn level_to_change(state: State, tx: Tx, id: Str) -> Level {
 }
 
 fn revise(author: Author, request: Request, id: Str, submission: Submission) -> Response {
-  puzzle = submission.puzzle()
+  played = submission.play(request)
   database.write(request, author.caller, (state, tx) => {
     earlier = level_to_change(state, tx, id)
-    level = state.save_level(id, submission.title, earlier.author, puzzle)
+    level = state.save_level(id, submission.title, earlier.author, played)
     http.json_of(200, LevelView(id, level))
   })
 }

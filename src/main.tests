@@ -280,3 +280,35 @@ test "a preview reports early wins and runaway chain reactions" with scenarios {
     expect preview.text_at("report.broken.0.after.status") == "repeated_board"
   })
 }
+
+// This runs many times, with the server's tasks in a different order each time.
+test "levels that are saved while the rules change are judged by the new rules" with scenarios {
+  with_server(() => {
+    (lee, ann) = open_studio()
+    revised = submit(ann, "Walk", "@.G", "RR")
+    push = level("Push", "@C. #G#", "RD")
+    replies = simulate(only: [], () => tasks.map_index(3, i => match i {
+      0 => ann.post("/levels", push)
+      1 => lee.put("/rules", proposal(1, heavy_crates()))
+      else => ann.put("/levels/{revised}", push)
+    }))
+
+    expect replies.map(reply => reply.status()) == [201, 200, 200]
+    expect ann.get("/levels?playable=false").int_at("levels.size") == 2
+
+    // An author who was told that a level is playable has it reported as broken.
+    for saved in [replies[0], replies[2]] {
+      expect replies[1].json_at("report.broken").contains(saved.text_at("id"))
+        == (saved.json_at("verdict.playable") == "true")
+    }
+  })
+}
+
+test "a publishing that's sent again with its idempotency key gets the first reply" with scenarios {
+  with_server(() => {
+    lee = hire("lee", "lead").with_header("idempotency-key", "k")
+    for _ in 0..2 {
+      expect lee.put("/rules", proposal(0, mine_json)).int_at("version") == 1
+    }
+  })
+}

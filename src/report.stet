@@ -1,7 +1,7 @@
 // The report on a change of rules, as it's sent to the lead.
 import json { Json }
 import ./impact { assess, Difference, Impact }
-import ./ruleset { Ruleset }
+import ./prepared { Trial }
 import ./state { Level, State }
 import ./views { FrameView, VerdictView }
 import ./board
@@ -57,10 +57,10 @@ spec fn Report.covers(self, id: Text, level: Level, impact: Impact) -> Bool {
     and (if impact.wins_early(level.puzzle) { names(@won_early, id, impact) })
 }
 
-pub fn Report.new(state: State, proposed: Ruleset) -> Report {
+pub fn Report.new(state: State, trial: Trial) -> Report {
   claim every id: Text {
     if state.levels.row(id) is some(level) {
-      result.covers(id, level, assess(state.ruleset, proposed, level.puzzle))
+      result.covers(id, level, assess(state.ruleset, trial.proposed, level.puzzle))
     }
   }
 
@@ -68,10 +68,14 @@ pub fn Report.new(state: State, proposed: Ruleset) -> Report {
   var report = Report { levels_replayed: levels.size }
   for done, (id, level) in levels {
     invariant every i in 0..done {
-      report.covers(levels[i].0, levels[i].1, assess(state.ruleset, proposed, levels[i].1.puzzle))
+      report.covers(
+        levels[i].0,
+        levels[i].1,
+        assess(state.ruleset, trial.proposed, levels[i].1.puzzle),
+      )
     }
 
-    report.add(id, level, assess(state.ruleset, proposed, level.puzzle))
+    report.add(id, level, trial.impact(state.ruleset, id, level.puzzle))
   }
 
   report

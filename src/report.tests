@@ -1,5 +1,6 @@
 import random
 import ./model
+import ./prepared { Playthrough }
 
 type Listing = List<(Text, Int)>
 
@@ -10,13 +11,14 @@ fn listing(entries: [Entry]) -> Listing {
 test "a report and the verdicts after it agree with the plain model" (seed: u64) {
   var rng = random.new(seed), state = State()
   (current, proposed) = (model.random_ruleset(edit rng), model.random_ruleset(edit rng))
-  state.publish(current)
+  state.publish(state.try_rules(current))
   for i in 10..50 {
-    _ = state.save_level("{i}", "Level", "ann", model.random_puzzle(edit rng))
+    _ = state.save_level("{i}", "Level", "ann", Playthrough(current, model.random_puzzle(edit rng)))
   }
 
-  report = Report(state, proposed)
-  state.publish(proposed)
+  trial = state.try_rules(proposed)
+  report = Report(state, trial)
+  state.publish(trial)
 
   var broken = Listing(), won_early = Listing(), fixed = Listing(), changed = Listing()
   for (id, level) in state.levels.all().to_list() {

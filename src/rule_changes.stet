@@ -47,16 +47,20 @@ fn preview(_: Lead, request: Request, proposal: Proposal) -> Answer {
   proposal.validate()
   database.read(request, state => {
     proposal.check_based_on(state.version)
-    Answer { version: state.version, report: Report(state, proposal.ruleset) }
+    Answer { version: state.version, report: Report(state, state.try_rules(proposal.ruleset)) }
   })
 }
 
 fn publish(lead: Lead, request: Request, proposal: Proposal) -> Response {
   proposal.validate()
+
+  // The version is checked only in the write, so that a retry with the same idempotency key gets
+  // its first reply.
+  trial = database.read(request, state => Frozen.of(state.try_rules(proposal.ruleset)))
   database.write(request, lead, (state, _) => {
     proposal.check_based_on(state.version)
-    report = Report(state, proposal.ruleset)
-    state.publish(proposal.ruleset)
+    report = Report(state, trial)
+    state.publish(trial)
     http.json_of(200, Answer { version: state.version, report })
   })
 }

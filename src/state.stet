@@ -3,6 +3,7 @@ import server/saved_state { Tx }
 import server/store
 import ./access { Role }
 import ./board { Puzzle }
+import ./prepared { Playthrough, Trial }
 import ./replay { judge, Verdict }
 import ./ruleset { Ruleset }
 
@@ -34,18 +35,31 @@ spec fn State.is_up_to_date(self) -> Bool {
 pub proof fn new_state_is_up_to_date() { claim State {}.is_up_to_date() }
 
 // Adds a level, or replaces the one with this id.
-pub fn State.save_level(edit self, id: Str, title: Title, author: Str, puzzle: Puzzle) -> Level {
+pub fn State.save_level(
+  edit self,
+  id: Str,
+  title: Title,
+  author: Str,
+  played: Playthrough,
+) -> Level {
   claim if (old self).is_up_to_date() { @is_up_to_date() }
 
-  level = Level { title, author, puzzle, verdict: judge(@ruleset, puzzle) }
+  level = Level { title, author, puzzle: played.puzzle, verdict: played.verdict_under(@ruleset) }
   @levels.put(id, level)
   level
 }
 
 pub fn State.remove_level(edit self, id: Str) { @levels.remove(id) }
 
+pub fn State.try_rules(self, proposed: Ruleset) -> Trial {
+  var trial = Trial(@ruleset, proposed)
+  for row in @levels.all() { trial.add(row.key(), row.value().puzzle) }
+
+  trial
+}
+
 // Replaces the rules, and every level's verdict along with them.
-pub fn State.publish(edit self, proposed: Ruleset) {
+pub fn State.publish(edit self, trial: Trial) {
   claim @is_up_to_date()
 
   ids = @levels.keys_in(:all)
@@ -55,15 +69,16 @@ pub fn State.publish(edit self, proposed: Ruleset) {
     }
 
     invariant every i in 0..done {
-      @levels.row(ids[i]) is some(earlier) and earlier.verdict == judge(proposed, earlier.puzzle)
+      @levels.row(ids[i]) is some(earlier)
+        and earlier.verdict == judge(trial.proposed, earlier.puzzle)
     }
 
     level = @levels.get(id) else panic("the id came from this table")
-    verdict = judge(proposed, level.puzzle)
+    verdict = trial.impact(@ruleset, id, level.puzzle).after
     if verdict != level.verdict { @levels.put(id, Level { ..level, verdict }) }
   }
 
-  @ruleset = proposed
+  @ruleset = trial.proposed
   @version += 1
 }
 

@@ -3,7 +3,7 @@
 import ./samples { mine, puzzle }
 
 fn add_level(edit state: State, id: Str, author: Str) {
-  _ = state.save_level(id, "Walk", author, puzzle("@G", "R"))
+  _ = state.save_level(id, "Walk", author, Playthrough(state.ruleset, puzzle("@G", "R")))
 }
 
 // Returns whether the rules allow this edit, starting from a State with one level, by Ann.
@@ -17,8 +17,8 @@ fn is_allowed(user_id: Str, role: Role, make_edit: fn(edit State)) -> Bool {
 }
 
 test "only a lead changes the rules, and they get the next version" {
-  expect is_allowed("lee", :lead, state => state.publish(mine()))
-  expect not is_allowed("ann", :author, state => state.publish(mine()))
+  expect is_allowed("lee", :lead, state => state.publish(state.try_rules(mine())))
+  expect not is_allowed("ann", :author, state => state.publish(state.try_rules(mine())))
   expect not is_allowed("lee", :lead, state => state.ruleset = mine())
 }
 
