@@ -15,9 +15,12 @@ pub fn step(rules: [Rule], on: Trigger, board: Board, move: Direction) -> Board 
     if rule.on != on { continue }
     for direction in Direction.all {
       if not faces(rule.direction, direction, move) { continue }
+      rows = index.possible_rows(rule.before, direction)
+      if rows == 0 { continue }
       (left, right) = starts_that_fit(board.width, direction.dx, rule.before.size)
       (top, bottom) = starts_that_fit(board.height, direction.dy, rule.before.size)
       for y in top..bottom {
+        if (rows >> y) & 1 == 0 { continue }
         columns = index.matches(rule.before, direction, y)
         if columns == 0 { continue }
         for x in left..right {
@@ -68,17 +71,32 @@ fn rewrite_line(original: Board, edit cells: [u8], after: Pattern, x: Int, y: In
   }
 }
 
-// Where each kind of tile is, so that a pattern can be tried on a whole row at once. Bit x of
-// `rows[y][symbol]` says whether that symbol is at (x, y).
-type TileIndex { rows: List<[u32; 256]> }
+// Where each kind of tile is, so that a pattern can skip most rows, and be tried on a whole row at
+// once. Bit x of `columns[y][symbol]` says whether that symbol is at (x, y), and bit y of
+// `rows[symbol]` says whether it's anywhere in row y.
+type TileIndex { columns: List<[u32; 256]>, rows: [u32; 256] }
 
 fn TileIndex.new(board: Board) -> TileIndex {
-  var rows = List.filled(board.height, [u32(0); 256])
+  var columns = List.filled(board.height, [u32(0); 256]), rows = [u32(0); 256]
   for y in 0..board.height {
-    for x in 0..board.width { rows[y][board.cells[board.cell_at(x, y)]] |= u32(1) << x }
+    for x in 0..board.width {
+      symbol = board.cells[board.cell_at(x, y)]
+      columns[y][symbol] |= u32(1) << x
+      rows[symbol] |= u32(1) << y
+    }
   }
 
-  TileIndex { rows }
+  TileIndex { columns, rows }
+}
+
+// Returns a bit for each row where the pattern might begin, going by which rows have its tiles.
+fn TileIndex.possible_rows(self, pattern: Pattern, direction: Direction) -> u32 {
+  var rows = u32.max_value()
+  for i, symbol in pattern.bytes {
+    if symbol != any_tile { rows &= moved_back(@rows[symbol], direction.dy, i) }
+  }
+
+  rows
 }
 
 // Returns a bit for each column of row `y` where the pattern begins, read in this direction. That
@@ -87,15 +105,14 @@ fn TileIndex.matches(self, pattern: Pattern, direction: Direction, y: Int) -> u3
   var columns = u32.max_value()
   for i, symbol in pattern.bytes {
     if symbol == any_tile { continue }
-    found = @rows[y + i * direction.dy][symbol]
-    columns &= match direction {
-      :up | :down => found
-      :left => found <<% i
-      :right => found >> i
-    }
-
+    columns &= moved_back(@columns[y + i * direction.dy][symbol], direction.dx, i)
     if columns == 0 { break }
   }
 
   columns
+}
+
+// Along one axis, turns the places where a pattern's tile `i` is into those where it would begin.
+fn moved_back(places: u32, delta: Int, i: Int) -> u32 {
+  if delta < 0 { places <<% i } else if delta > 0 { places >> i } else { places }
 }
