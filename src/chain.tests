@@ -34,3 +34,11 @@ test "a chain is stopped at the first board that it repeats" {
 test "a rule that matches but changes nothing isn't a loop" {
   expect reaction([rule(:chain, :any, "?", "a")], 1, "ab") == ended("aa", 1, :settled)
 }
+
+test "a chain that never repeats is stopped at the highest limit" {
+  // A binary counter, in which c is a digit with a carry.
+  counter = [("S0", "S1"), ("S1", "Sc"), ("c0", "01"), ("c1", "0c")]
+  rules = counter.map(((before, after)) => rule(:chain, :right, before, after))
+  stopped = reaction(rules, 10_000, "S" + "0".repeat(31))
+  expect stopped.ending is :step_limit and stopped.steps == 10_000
+}

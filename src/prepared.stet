@@ -30,7 +30,9 @@ pub fn Trial.new(current: Ruleset, proposed: Ruleset) -> Trial {
   Trial { current, proposed, by_id: Map() }
 }
 
+// Replays the level, unless the trial already has it as it is now.
 pub fn Trial.add(edit self, id: Str, puzzle: Puzzle) {
+  if @by_id.get(id) is some(done) and done.puzzle == puzzle { return }
   @by_id[id] = Assessed { puzzle, impact: assess(@current, @proposed, puzzle) }
 }
 

@@ -11,11 +11,14 @@ import ./state { database }
 pub fn add_routes(edit router: http.Router<Text>) {
   router.read("GET /rules", show)
 
-  // allow(mass-assignment): a lead is meant to set every field of the ruleset.
-  router.write("PUT /rules", publish)
+  // These replay every level twice. With all of the sizes at their limits, that takes minutes.
+  router.with(http.Options { time_limit: 10m }, group => {
+    // allow(mass-assignment): nothing is saved.
+    group.read("POST /rules/preview", preview)
 
-  // allow(mass-assignment): nothing is saved.
-  router.read("POST /rules/preview", preview)
+    // allow(mass-assignment): a lead is meant to set every field of the ruleset.
+    group.write("PUT /rules", publish)
+  })
 }
 
 data Published is Json { version: Int, ruleset: Ruleset }
@@ -54,10 +57,13 @@ fn preview(_: Lead, request: Request, proposal: Proposal) -> Answer {
 fn publish(lead: Lead, request: Request, proposal: Proposal) -> Response {
   proposal.validate()
 
-  // The version is checked only in the write, so that a retry with the same idempotency key gets
-  // its first reply.
-  trial = database.read(request, state => Frozen.of(state.try_rules(proposal.ruleset)))
+  first_pass = database.read(request, state => Frozen.of(state.try_rules(proposal.ruleset)))
+
+  // Authors may have saved many levels meanwhile. Catching up leaves few for the write to replay.
+  trial = database.read(request, state => Frozen.of(state.complete(first_pass.value)))
   database.write(request, lead, (state, _) => {
+    // This is checked only here, so that a retry with the same idempotency key gets its first
+    // reply.
     proposal.check_based_on(state.version)
     report = Report(state, trial)
     state.publish(trial)

@@ -51,8 +51,10 @@ pub fn State.save_level(
 
 pub fn State.remove_level(edit self, id: Str) { @levels.remove(id) }
 
-pub fn State.try_rules(self, proposed: Ruleset) -> Trial {
-  var trial = Trial(@ruleset, proposed)
+pub fn State.try_rules(self, proposed: Ruleset) -> Trial { @complete(Trial(@ruleset, proposed)) }
+
+// Adds the levels that the trial hasn't seen.
+pub fn State.complete(self, take trial: Trial) -> Trial {
   for row in @levels.all() { trial.add(row.key(), row.value().puzzle) }
 
   trial
