@@ -1,6 +1,8 @@
 // These tests run the real server on a simulated network, disk and clock.
 import json
 import tasks
+import server/access_test { Customer }
+import server/request_search
 import server/scenarios { Reply, TestClient, anonymous, as_user, kill, start }
 import ./samples { mine_json }
 
@@ -72,6 +74,13 @@ test "an account has access only while it has a role" with scenarios {
     expect ann.get("/members").text_at("members.2.role") == "author"
     expect set_role(lee, "ann", "outsider").status() == 204
     expect ann.get("/members").status() == 403
+  })
+}
+
+test "logging out ends the session" with scenarios {
+  with_server(() => {
+    ann = hire("ann", "author")
+    expect ann.post("/logout", "").status() == 204 and ann.get("/rules").status() == 401
   })
 }
 
@@ -311,4 +320,43 @@ test "a publishing that's sent again with its idempotency key gets the first rep
       expect lee.put("/rules", proposal(0, mine_json)).int_at("version") == 1
     }
   })
+}
+
+// The next two tests find each route by themselves, starting from these people and requests.
+fn set_up_team(name: Str) -> Customer {
+  (lead, author) = (hire("{name}-lead", "lead"), hire("{name}-author", "author"))
+  expect lead.put("/rules", proposal(lead.get("/rules").int_at("version"), mine_json)).status()
+    == 200
+
+  // These have every optional field too.
+  rules = lead.get("/rules").body
+  expect lead.post("/rules/preview", rules).status() == 200
+  expect lead.put("/rules", rules).status() == 200
+
+  leaver = hire("{name}-leaver", "author")
+  _ = submit(leaver, "{name}'s old level", "@G", "R")
+  expect set_role(lead, "{name}-leaver", "outsider").status() == 204
+
+  id = submit(author, "{name}'s level", "@G", "R")
+  expect author.put("/levels/{id}", level("{name}'s level", "@.G", "RR")).status() == 200
+  Customer {
+    people: [lead, author],
+    refused: [
+      (author, "PUT POST /rules/*"),
+      (author, "PUT /members/*"),
+      (leaver, "/* except /join /login /logout /healthz"),
+    ],
+  }
+}
+
+// Everyone in the studio shares its work, so this only tests the roles.
+test "each route refuses those without the role for it" with scenarios {
+  set_time_limit(5m)
+  access_test.run(with_server, set_up_team, [:shared("/*")])
+}
+
+test "no sequence of requests breaks a rule, panics or gets a 500" (seed: request_search.Seed)
+    with scenarios {
+  set_time_limit(5m)
+  request_search.run(with_server, seed, set_up_team)
 }
