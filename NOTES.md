@@ -21,3 +21,20 @@
    rules that its lead hasn't seen.
 6. Only a lead changes the rules, only its author or a lead changes a level, and nobody outside the
    studio sees either.
+
+## Other rules
+- A level whose solution doesn't win, or whose grid has an unknown tile, is still stored, as not
+  playable. A later rule change may fix it.
+- A tile is known by its symbol, and its name is only a label. Giving it another symbol breaks the
+  levels that use the old one.
+- A new workshop is at version 0 and has no tiles, so nothing is playable until rules are published.
+- The starting grid doesn't settle before the first move. A move that matches no rule still counts,
+  and still runs the chain rules.
+- A report leaves a level out of `won_early` if the current rules already win it at the same move.
+- Publishing reports on the levels as they are then, which may differ from an earlier preview.
+- Earlier versions of the rules and of a level aren't kept. Of two edits to a level, the later wins.
+- Replaying one level may take 30 s, and a rule change 10 minutes. Past that the request gets a 5xx
+  and saves nothing, so a machine's speed never decides a verdict.
+- A lead can give roles up to lead, but only to those below them, so it takes the admin to demote a
+  lead. Levels stay when their author loses access.
+- A title has 1 to 200 characters, a tile's or a rule's name 1 to 80, and a pattern 1 to 32 tiles.

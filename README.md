@@ -2,3 +2,109 @@
 
 An HTTP service where designers define tile behavior as small rewrite rules, and every stored
 level's solution is replayed whenever those rules change.
+
+## Running it
+
+Build it with `stet build`, and start it. The first admin comes from the environment.
+
+    ADMIN_NAME=boss ADMIN_PASSWORD='a long password' tmp/main
+
+It listens on 127.0.0.1:8080 and keeps its data in data/. `HOST`, `PORT` and `DATA` change those.
+In another shell, log in, publish rules, submit a level, and ask what immovable crates would break:
+
+    TOKEN=$(curl -s 127.0.0.1:8080/login --json '{"name": "boss", "password": "a long password"}' |
+      sed 's/.*"token":"\([^"]*\)".*/\1/')
+    api() { curl -s -X "$1" "127.0.0.1:8080$2" -H "Authorization: Bearer $TOKEN" --json @-; echo; }
+
+    RULES='{
+      "tiles": [
+        {"name": "floor", "symbol": "."}, {"name": "wall", "symbol": "#"},
+        {"name": "player", "symbol": "@"}, {"name": "crate", "symbol": "C"},
+        {"name": "gem", "symbol": "G"}
+      ],
+      "rules": [
+        {"name": "walk", "on": "move", "before": "@.", "after": ".@"},
+        {"name": "push", "on": "move", "before": "@C.", "after": ".@C"},
+        {"name": "collect", "on": "move", "before": "@G", "after": ".@"},
+        {"name": "fall", "on": "chain", "direction": "down", "before": "C.", "after": ".C"}
+      ],
+      "win": [{"tile": "G", "at_most": 0}]
+    }'
+    echo "{\"version\": 0, \"ruleset\": $RULES}" | api PUT /rules
+    echo '{"title": "Pit", "grid": ["@.C.G", "###.#"], "solution": "RRRR"}' | api POST /levels
+    echo "{\"version\": 1, \"ruleset\": $RULES}" | sed 's/"\.@C"/"@C."/' | api POST /rules/preview
+
+The last reply lists "Pit" as `broken`, with its first difference at move 2.
+
+## How a level is played
+
+- **Tiles.** Each is one visible ASCII character other than `?`. A grid is a list of rows, and a
+  solution is a string of `U`, `D`, `L` and `R`.
+- **Rules.** `before` and `after` are equally long lines of neighboring tiles. A `?` matches any tile
+  in `before`, and keeps it in `after`. `direction` says which way the line is laid: `move` (the way
+  the player moved, which is the default), `up`, `down`, `left`, `right`, or `any` for those four in
+  that order. The whole line has to be on the board.
+- **A step** applies rules wherever they match: in the order they're listed, then by direction, then
+  by where the line begins, in reading order. A tile that has changed takes no further part in the
+  step, so the earlier match wins.
+- **A move** is one step of the `"on": "move"` rules, and then steps of the `"on": "chain"` rules
+  until one changes nothing. That chain reaction is stopped if it returns to one of its own boards,
+  or needs more than the ruleset's `step_limit` steps (1,000 by default).
+- **Winning.** Each condition in `win` bounds the count of one tile, by `at_least`, `at_most` or
+  both. All have to hold. They're tested at the start and whenever a move has settled.
+
+Play ends with a `status`: `won`, `not_won` (the moves ran out), `repeated_board`, `step_limit` or
+`unknown_tile` (the grid has a tile that the rules don't define). A level's `verdict` has that
+status, `moves_played`, `playable` and `won_early`.
+
+## Routes
+
+Anyone may join, as an `outsider` who sees nothing until a lead gives them a role. The roles above
+that are `author`, `lead` and `admin`, and each includes those before it.
+
+| Route | Who | What |
+|-|-|-|
+| `POST /join`, `POST /login` | anyone | Takes `{name, password}`, and returns a bearer `token` |
+| `POST /logout` | signed in | Ends the session |
+| `GET /members` | author | Lists the accounts |
+| `PUT /members/:id/role` | lead | Takes `{role}` |
+| `GET /rules` | author | Returns `{version, ruleset}` |
+| `POST /rules/preview` | lead | Takes `{version, ruleset}`, returns a report, and saves nothing |
+| `PUT /rules` | lead | The same, but publishes the rules and updates every level's verdict |
+| `POST /levels` | author | Takes `{title, grid, solution}`, and returns the level with its verdict |
+| `GET /levels`, `GET /levels/:id` | author | `?playable=true` or `false` filters the list |
+| `GET /levels/:id/replay` | author | Returns the board at the start and after each move |
+| `PUT /levels/:id`, `DELETE /levels/:id` | its author, or a lead | Replaces or deletes it |
+| `GET /healthz` | anyone | A readiness check |
+
+Lists take `?limit=` (up to 200) and `?from=`, which is the previous page's `next`. A proposal's
+`version` is the one that it was based on, and it gets 409 if the rules have moved on since.
+
+A report has four lists: `broken` (no longer playable), `won_early` (now won with moves to spare),
+`fixed` (playable again) and `changed` (different in some other way). Each entry has the level's
+verdict `before` and `after`, and its `first_difference`: the move, and the board that each ruleset
+gives. Move 0 means that it differs before any move is made.
+
+The limits are 5,000 levels, 32 by 32 tiles, 1,000 moves, 200 rules, 100 winning conditions and a
+`step_limit` of 10,000. A rule change took 150 s and 165 MB with the first four at their limits.
+
+## What's proved, and what's tested
+
+Proved, for all rules and levels:
+- Whichever route makes a change, each stored verdict is what a replay under the current rules
+  gives. A verdict is playable just when one of the solution's moves is the first to end the game,
+  with a board that meets every winning condition.
+- A replay always ends and never panics. Each of its boards depends only on the rules, the grid and
+  the moves up to it.
+- A chain reaction stops at its first repeated board or at the step limit, and otherwise runs until
+  it settles. One that was stopped never counts as a win.
+- A report lists every level that breaks or is now won early, with the first move where it differs.
+
+Only tested:
+- That a step rewrites tiles as described above. Steps, replays and reports are compared with a
+  plain model on random games, which also checks that a report lists no level wrongly.
+- Reading requests, validating rulesets, and wording verdicts and boards in replies.
+- Who may call each route, simultaneous writers, and crashes and disk faults while publishing.
+
+Checked at run time, on every save: only a lead changes the rules, each change gets the next
+version, only its author or a lead changes a level, and there are at most 5,000 levels.
