@@ -52,9 +52,13 @@ spec fn names(entries: [Entry], id: Text, impact: Impact) -> Bool {
 }
 
 // If the level breaks or is now won early, it's listed as such, with its first different move.
+// This spells those out, so that a slip in `Impact.breaks` or `Impact.wins_early` fails the proof.
 spec fn Report.covers(self, id: Text, level: Level, impact: Impact) -> Bool {
-  (if impact.breaks() { names(@broken, id, impact) })
-    and (if impact.wins_early(level.puzzle) { names(@won_early, id, impact) })
+  (before, after) = (impact.before, impact.after)
+  is_early = after.status is :won and after.moves_played < level.puzzle.solution.size
+  is_same_win = before.status is :won and before.moves_played == after.moves_played
+  (if before.is_playable() and not after.is_playable() { names(@broken, id, impact) })
+    and (if is_early and not is_same_win { names(@won_early, id, impact) })
 }
 
 pub fn Report.new(state: State, trial: Trial) -> Report {

@@ -114,7 +114,7 @@ pub State is saved_state.Stored {
       message: "The workshop already has 5,000 levels.",
     )
 
-    // Only tests skip the proof, as package.stet says.
+    // package.stet keeps routes from skipping this proof.
     if not tx.skips_proof {
       proved require if before.is_up_to_date() { after.is_up_to_date() }
     }
