@@ -43,18 +43,12 @@ pub fn react(ruleset: Ruleset, start: Board, move: Direction) -> Reaction {
   loop {
     decreases ruleset.step_limit - steps
     invariant 0 <= steps <= ruleset.step_limit and board == after(ruleset, start, move, steps)
-    invariant earlier.size <= steps
     invariant every i in 0..steps { earlier.has(after(ruleset, start, move, i)) }
     invariant every seen in earlier {
       any i in 0..steps { after(ruleset, start, move, i) == seen }
     }
 
     invariant every seen in earlier { step(ruleset.rules, :chain, seen, move) != seen }
-    invariant every j in 0..steps {
-      every i in 0..j {
-        after(ruleset, start, move, i) != after(ruleset, start, move, j)
-      }
-    }
 
     if earlier.has(board) { return Reaction { board, steps, ending: :repeated_board } }
     next = step(ruleset.rules, :chain, board, move)

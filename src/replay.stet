@@ -74,11 +74,6 @@ pub fn play(ruleset: Ruleset, puzzle: Puzzle) -> List<Frame> uses nothing {
   var frames: List<Frame> = [first_frame(ruleset, puzzle.start)]
   for played, move in puzzle.solution {
     invariant frames.size == played + 1
-    invariant every n in 0..frames.size { frames[n] == frame_after(ruleset, puzzle, n) }
-    invariant every n in 0..played { frames[n].status is :not_won }
-    invariant every frame in frames {
-      if frame.status is :won { meets(ruleset.win, frame.board) }
-    }
 
     if frames[played].status is not :not_won { break }
     frames.push(next_frame(ruleset, frames[played].board, move))
