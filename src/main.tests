@@ -4,6 +4,7 @@ import tasks
 import server/access_test { Customer }
 import server/request_search
 import server/scenarios { Reply, TestClient, anonymous, as_user, kill, start }
+import ./ruleset { Orientation, Trigger }
 import ./samples { mine_json }
 
 fn with_server(scenario: fn()) {
@@ -93,6 +94,17 @@ test "nobody gives a role above their own, or changes a superior's" with scenari
     expect set_role(log_in("boss"), "lee", "author").status() == 204
     expect lee.put("/members/nobody/role", `{"role":"author"}`).status() == 403
     expect log_in("boss").put("/members/nobody/role", `{"role":"author"}`).status() == 404
+  })
+}
+
+test "an admin can make another, who can demote a lead but not an admin" with scenarios {
+  with_server(() => {
+    (ada, lee) = (hire("ada", "admin"), hire("lee", "lead"))
+    expect set_role(lee, "ada", "outsider").status() == 403
+    expect set_role(ada, "boss", "outsider").status() == 403
+    expect set_role(ada, "lee", "author").status() == 204
+    expect lee.put("/rules", proposal(0, mine_json)).status() == 403
+    expect ada.put("/rules", proposal(0, mine_json)).status() == 200
   })
 }
 
@@ -322,8 +334,36 @@ test "a publishing that's sent again with its idempotency key gets the first rep
   })
 }
 
+// The access test says that it hasn't tried these, whatever its set-up sends. The rulesets that it
+// makes up for them have a winning condition with no bound, which the server rightly refuses.
+test "only a lead previews or publishes a rule, of any trigger and direction" with scenarios {
+  with_server(() => {
+    (lee, ann) = open_studio()
+    refused = [(anonymous(), 401), (sign_up("eve"), 403), (ann, 403)]
+    for on in Trigger.all {
+      for direction in Orientation.all {
+        kind = "\"on\": \"{on.name}\", \"direction\": \"{direction.name}\""
+        version = lee.get("/rules").int_at("version")
+        body = proposal(version, mine_json.replace(`"on": "chain", "direction": "down"`, kind))
+        for (client, status) in refused {
+          expect client.post("/rules/preview", body).status() == status
+          expect client.put("/rules", body).status() == status
+        }
+
+        expect lee.post("/rules/preview", body).int_at("version") == version
+        expect lee.put("/rules", body).int_at("version") == version + 1
+
+        published = ann.get("/rules")
+        expect published.text_at("ruleset.rules.3.on") == on.name
+        expect published.text_at("ruleset.rules.3.direction") == direction.name
+      }
+    }
+  })
+}
+
 // The next two tests find each route by themselves, starting from these people and requests.
 fn set_up_team(name: Str) -> Customer {
+  admin = hire("{name}-admin", "admin")
   (lead, author) = (hire("{name}-lead", "lead"), hire("{name}-author", "author"))
   expect lead.put("/rules", proposal(lead.get("/rules").int_at("version"), mine_json)).status()
     == 200
@@ -340,7 +380,7 @@ fn set_up_team(name: Str) -> Customer {
   id = submit(author, "{name}'s level", "@G", "R")
   expect author.put("/levels/{id}", level("{name}'s level", "@.G", "RR")).status() == 200
   Customer {
-    people: [lead, author],
+    people: [admin, lead, author],
     refused: [
       (author, "PUT POST /rules/*"),
       (author, "PUT /members/*"),
