@@ -1,7 +1,7 @@
 // A slow, plain version of the game, written from README.md, and random games to compare it on. It
 // shares only types with the real code.
 import random
-import ./board { Board, Direction, Puzzle }
+import ./board { Board, Direction, is_symbol, Puzzle }
 import ./replay { Frame, Status }
 import ./ruleset { Goal, Orientation, Rule, Ruleset, Tile, Trigger }
 
@@ -121,6 +121,42 @@ pub fn random_rule(edit rng: random.Rng) -> Rule {
     direction: Orientation.all[rng.below(6)],
     before: random_text(edit rng, "abc?", size),
     after: random_text(edit rng, "abc?", size),
+  }
+}
+
+// A board of up to the full size, with anything from two kinds of tile to all of them.
+pub fn varied_board(edit rng: random.Rng) -> Board {
+  var symbols = List.filled_by(128, byte => u8(byte)).filter(is_symbol)
+  rng.shuffle(edit symbols)
+  alphabet = symbols.first_items([2, 4, 12, symbols.size][rng.below(4)]).utf8_lossy()
+  (width, height) = (min(1 + rng.below(40), 32), min(1 + rng.below(40), 32))
+  Board { width, height, cells: random_text(edit rng, alphabet, width * height).into_bytes() }
+}
+
+// A long random pattern would never match, so this copies a line of the board, of any length, and
+// makes some of its tiles wildcards. One in four then has a tile changed, or runs off the board.
+pub fn rule_for(edit rng: random.Rng, start: Board, on: Trigger) -> Rule {
+  heading = rng.below(4)
+  (_, dx, dy) = headings[heading]
+  first = rng.below(start.cells.size)
+  var room = 1
+  while line_from(start, first, dx, dy, room + 1) is not none { room += 1 }
+  line = line_from(start, first, dx, dy, min(1 + rng.below(2 * room), room)) else panic("it fits")
+  wild = rng.below(4)
+  var before = line.map(cell => if rng.below(3) < wild { u8('?') } else { start.cells[cell] })
+  tiles = start.cells.utf8_lossy()
+  match rng.below(8) {
+    0 => before[rng.below(before.size)] = tiles[rng.below(tiles.size)]
+    1 => if before.size < 32 { before.push('?') }
+    else => {}
+  }
+
+  Rule {
+    name: "copied",
+    on,
+    direction: if rng.below(2) == 0 { :any } else { Orientation.all[1 + heading] },
+    before: before.utf8_lossy(),
+    after: random_text(edit rng, tiles.first_bytes(6) + "??", before.size),
   }
 }
 

@@ -60,3 +60,25 @@ test "a step agrees with the plain model" (seed: u64, on: Trigger, move: Directi
     expect step(rules, on, start, move) == model.step(rules, on, start, move)
   }
 }
+
+test "a step agrees with the plain model on long patterns and on every symbol" (
+  seed: u64,
+  on: Trigger,
+  move: Direction,
+) {
+  var rng = random.new(seed)
+  start = model.varied_board(edit rng)
+  rules = List.filled_by(4, _ => model.rule_for(edit rng, start, on))
+  expect step(rules, on, start, move) == model.step(rules, on, start, move)
+}
+
+test "the copied rules rewrite lines of every length" {
+  var rng = random.new(1), lengths = Set<Int>()
+  for _ in 0..1_000 {
+    start = model.varied_board(edit rng)
+    copied = model.rule_for(edit rng, start, :move)
+    if step([copied], :move, start, :up) != start { lengths.add(copied.before.size) }
+  }
+
+  expect lengths.size == 32
+}
