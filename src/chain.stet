@@ -9,12 +9,33 @@ pub type Ending = settled | repeated_board | step_limit
 pub data Reaction { board: Board, steps: Int, ending: Ending }
 
 // The board after `n` steps of a chain reaction that nothing stops.
-spec fn after(ruleset: Ruleset, start: Board, move: Direction, n: Int) -> Board {
+pub spec fn after(ruleset: Ruleset, start: Board, move: Direction, n: Int) -> Board {
   if n <= 0 {
     start
   } else {
     step(ruleset.rules, :chain, after(ruleset, start, move, n - 1), move)
   }
+}
+
+// Each of the first `n` steps changes the board.
+spec fn keeps_going(ruleset: Ruleset, start: Board, move: Direction, n: Int) -> Bool {
+  every i in 0..n {
+    after(ruleset, start, move, i + 1) != after(ruleset, start, move, i)
+  }
+}
+
+// Without having settled, it returns to one of its own boards within the step limit.
+pub spec fn repeats(ruleset: Ruleset, start: Board, move: Direction) -> Bool {
+  any j in 1..ruleset.step_limit + 1 {
+    keeps_going(ruleset, start, move, j) and any i in 0..j {
+      after(ruleset, start, move, i) == after(ruleset, start, move, j)
+    }
+  }
+}
+
+// It needs more steps than the limit, and hasn't repeated a board by then.
+pub spec fn overruns(ruleset: Ruleset, start: Board, move: Direction) -> Bool {
+  keeps_going(ruleset, start, move, ruleset.step_limit + 1) and not repeats(ruleset, start, move)
 }
 
 // Runs the chain rules until a step changes nothing, returns to an earlier board, or would be one
@@ -38,6 +59,10 @@ pub fn react(ruleset: Ruleset, start: Board, move: Direction) -> Reaction {
   claim (result.ending is :settled)
     == (step(ruleset.rules, :chain, result.board, move) == result.board)
   claim if result.ending is :step_limit { result.steps == ruleset.step_limit }
+
+  // The reason that's given for stopping it is the true one.
+  claim (result.ending is :repeated_board) == repeats(ruleset, start, move)
+  claim (result.ending is :step_limit) == overruns(ruleset, start, move)
 
   var board = copy start, steps = 0, earlier = Set<Board>()
   loop {

@@ -30,18 +30,45 @@ fn won_or_not(goals: [Goal], board: Board) -> Status {
   :won
 }
 
+spec fn has_unknown_tile(ruleset: Ruleset, board: Board) -> Bool {
+  any cell in board.cells {
+    every tile in ruleset.tiles { tile.symbol[0] != cell }
+  }
+}
+
+// The status says that the move's chain reaction was stopped just if it was, and gives the reason.
+spec fn reports_chain(status: Status, ruleset: Ruleset, board: Board, move: Direction) -> Bool {
+  moved = step(ruleset.rules, :move, board, move)
+  (status is :repeated_board) == chain.repeats(ruleset, moved, move)
+    and (status is :step_limit) == chain.overruns(ruleset, moved, move)
+}
+
 fn first_frame(ruleset: Ruleset, start: Board) -> Frame {
+  claim result.board == start and result.chain_steps == 0
+  claim result.status
+    == if has_unknown_tile(ruleset, start) {
+      Status.unknown_tile
+    } else if meets(ruleset.win, start) {
+      Status.won
+    } else {
+      Status.not_won
+    }
+
   is_known = start.cells.all(symbol => ruleset.has_tile(symbol))
   status = if is_known { won_or_not(ruleset.win, start) } else { Status.unknown_tile }
   Frame { board: start, status, chain_steps: 0 }
 }
 
 fn next_frame(ruleset: Ruleset, board: Board, move: Direction) -> Frame {
+  claim result.board
+    == chain.after(ruleset, step(ruleset.rules, :move, board, move), move, result.chain_steps)
+
   // A board is judged just when it has settled, so a chain that was stopped never wins.
   claim (result.status is :won | :not_won)
     == (step(ruleset.rules, :chain, result.board, move) == result.board)
   claim if result.status is :won { meets(ruleset.win, result.board) }
   claim if result.status is :not_won { not meets(ruleset.win, result.board) }
+  claim reports_chain(result.status, ruleset, board, move) and result.status is not :unknown_tile
 
   reaction = chain.react(ruleset, step(ruleset.rules, :move, board, move), move)
   status: Status = match reaction.ending {
@@ -112,6 +139,28 @@ pub fn judge(ruleset: Ruleset, puzzle: Puzzle) -> Verdict {
   claim if result.is_playable() { wins_at(ruleset, puzzle, result.moves_played) }
   claim every n: Int {
     if wins_at(ruleset, puzzle, n) { result.is_playable() }
+  }
+
+  // Play goes on to the first frame that ends it, or to the last move, and has that frame's status.
+  claim result.moves_played <= puzzle.solution.size
+  claim result.status == frame_after(ruleset, puzzle, result.moves_played).status
+  claim every n in 0..result.moves_played { frame_after(ruleset, puzzle, n).status is :not_won }
+  claim if result.status is :not_won { result.moves_played == puzzle.solution.size }
+
+  // No move's chain reaction is stopped unless the verdict says so, with that move and the reason.
+  claim every n in 0..result.moves_played {
+    reports_chain(
+      if n + 1 == result.moves_played { result.status } else { Status.not_won },
+      ruleset,
+      frame_after(ruleset, puzzle, n).board,
+      puzzle.solution[n],
+    )
+  }
+
+  claim if result.status is :repeated_board | :step_limit { result.moves_played >= 1 }
+  claim (result.status is :unknown_tile) == has_unknown_tile(ruleset, puzzle.start) by {
+    prove (frame_after(ruleset, puzzle, 0).status is :unknown_tile)
+      == has_unknown_tile(ruleset, puzzle.start)
   }
 
   Verdict.of(play(ruleset, puzzle))
