@@ -46,13 +46,18 @@ fn create(author: Author, request: Request, submission: Submission) -> Response 
   played = submission.play(request)
   database.write(request, author.caller, (state, tx) => {
     id = tx.new_id()
-    level = state.save_level(id, submission.title, tx.user_id, played)
-    Created(LevelView(id, level)).respond()
+    state.save_level(id, submission.title, tx.user_id, played)
+    Created(stored_level(state, id)).respond()
   })
 }
 
-fn show(_: Author, id: Str) -> LevelView {
-  LevelView(id, error.found(database.state().levels.get(id)))
+fn show(_: Author, id: Str) -> LevelView { stored_level(database.state(), id) }
+
+fn stored_level(state: State, id: Str) -> LevelView {
+  claim succeeds == (state.levels.row(id) is not none)
+  claim if succeeds { result.id == id and result.is_stored_in(state) }
+
+  LevelView(id, error.found(state.levels.get(id)))
 }
 
 // `playable` keeps only the levels that are, or aren't.
@@ -62,27 +67,47 @@ data LevelPage { rules_version: Int, levels: List<LevelView>, next: Text? }
 LevelPage is Json { writes_null = true }
 
 fn list(_: Author, request: Request, search: Search) -> LevelPage {
-  database.read(request, state => {
-    page = state.levels.all().page(search.from, search.limit, (id, level) => {
-      if search.playable is some(wanted) and level.verdict.is_playable() != wanted { return none }
-      LevelView(id, level)
-    })
+  database.read(request, state => stored_page(state, search))
+}
 
-    LevelPage { rules_version: state.version, levels: page.items, next: page.next }
+fn stored_page(state: State, search: Search) -> LevelPage {
+  claim result.rules_version == state.version
+  claim every view in result.levels {
+    view.is_stored_in(state)
+      and if search.playable is some(wanted) { view.verdict.playable == wanted }
+  }
+
+  page = state.levels.all().page(search.from, search.limit, (id, level) => {
+    if search.playable is some(wanted) and level.verdict.is_playable() != wanted { return none }
+    (id, level)
   })
+
+  levels = page.items.map(((id, level)) => LevelView(id, level))
+  LevelPage { rules_version: state.version, levels, next: page.next }
 }
 
 data ReplayView is Json { rules_version: Int, verdict: VerdictView, frames: List<FrameView> }
 
 fn show_replay(_: Author, request: Request, id: Str) -> ReplayView {
-  database.read(request, state => {
-    level = error.found(state.levels.get(id))
-    ReplayView {
-      rules_version: state.version,
-      verdict: VerdictView(level.verdict, level.puzzle),
-      frames: replay.play(state.ruleset, level.puzzle).map(frame => FrameView(frame)),
-    }
-  })
+  database.read(request, state => stored_replay(state, id))
+}
+
+fn stored_replay(state: State, id: Str) -> ReplayView {
+  claim succeeds == (state.levels.row(id) is not none)
+  claim if succeeds and state.levels.row(id) is some(stored) {
+    result.verdict.shows(stored.verdict, stored.puzzle)
+      and result.frames.size == replay.judge(state.ruleset, stored.puzzle).moves_played + 1
+      and every n, view in result.frames {
+        view.shows(replay.frame_after(state.ruleset, stored.puzzle, n))
+      }
+  }
+
+  level = error.found(state.levels.get(id))
+  ReplayView {
+    rules_version: state.version,
+    verdict: VerdictView(level.verdict, level.puzzle),
+    frames: replay.play(state.ruleset, level.puzzle).map(frame => FrameView(frame)),
+  }
 }
 
 fn level_to_change(state: State, tx: Tx, id: Str) -> Level {
@@ -98,8 +123,8 @@ fn revise(author: Author, request: Request, id: Str, submission: Submission) -> 
   played = submission.play(request)
   database.write(request, author.caller, (state, tx) => {
     earlier = level_to_change(state, tx, id)
-    level = state.save_level(id, submission.title, earlier.author, played)
-    http.json_of(200, LevelView(id, level))
+    state.save_level(id, submission.title, earlier.author, played)
+    http.json_of(200, stored_level(state, id))
   })
 }
 

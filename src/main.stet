@@ -12,8 +12,18 @@ import server/saved_state
 import ./access { Role }
 import ./accounts
 import ./levels
+import ./report
 import ./rule_changes
 import ./state { database }
+import ./views
+
+// A reply gets a level's verdict only from these, which each claim that it's the right one.
+claim never uses views.VerdictView.new except [
+  levels.stored_level,
+  levels.stored_page,
+  levels.stored_replay,
+  report.Report.new,
+]
 
 fn add_routes(edit router: http.Router<Text>) {
   accounts.add_routes(edit router)

@@ -180,6 +180,37 @@ test "a level is playable only if its solution wins, and is kept either way" wit
   })
 }
 
+test "every reply about a level says why its chain reaction was stopped" with scenarios {
+  with_server(() => {
+    (lee, ann) = open_studio()
+    restless = mine_json
+      .replace(`"win"`, `"step_limit": 2, "win"`)
+      .replace(
+        `{"name": "fall"`,
+        `{"name": "swap", "on": "chain", "direction": "any", "before": "C#", "after": "#C"}, `
+          + `{"name": "fall"`,
+      )
+    expect lee.put("/rules", proposal(1, restless)).status() == 200
+
+    for i, (grid, status) in [("@GC#", "repeated_board"), ("@Go ##. ##. ##.", "step_limit")] {
+      created = ann.post("/levels", level("Endless", grid, "RR"))
+      path = "/levels/{created.text_at("id")}"
+      for verdict in [
+        created.json_at("verdict"),
+        ann.put(path, level("Still endless", grid, "RRR")).json_at("verdict"),
+        ann.get(path).json_at("verdict"),
+        ann.get("{path}/replay").json_at("verdict"),
+        ann.get("/levels?playable=false").json_at("levels.{i}.verdict"),
+      ] {
+        expect verdict
+          == `{"playable":false,"won_early":false,"status":"` + status + `","moves_played":1}`
+      }
+
+      expect ann.get("{path}/replay").text_at("frames.1.status") == status
+    }
+  })
+}
+
 test "publishing rules replays every level" with scenarios {
   with_server(() => {
     (lee, ann) = open_studio()

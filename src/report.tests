@@ -13,7 +13,7 @@ test "a report and the verdicts after it agree with the plain model" (seed: u64)
   (current, proposed) = (model.random_ruleset(edit rng), model.random_ruleset(edit rng))
   state.publish(state.try_rules(current))
   for i in 10..50 {
-    _ = state.save_level("{i}", "Level", "ann", Playthrough(current, model.random_puzzle(edit rng)))
+    state.save_level("{i}", "Level", "ann", Playthrough(current, model.random_puzzle(edit rng)))
   }
 
   trial = state.try_rules(proposed)

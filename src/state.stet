@@ -26,7 +26,7 @@ pub fn State.new() -> State { State {} }
 pub const database = saved_state.Database<State>.new()
 
 // Every stored verdict is what a replay would give now. `State.rules` has each change prove this.
-spec fn State.is_up_to_date(self) -> Bool {
+pub spec fn State.is_up_to_date(self) -> Bool {
   every id: Text {
     if @levels.row(id) is some(level) { level.verdict == judge(@ruleset, level.puzzle) }
   }
@@ -35,18 +35,12 @@ spec fn State.is_up_to_date(self) -> Bool {
 pub proof fn new_state_is_up_to_date() { claim State {}.is_up_to_date() }
 
 // Adds a level, or replaces the one with this id.
-pub fn State.save_level(
-  edit self,
-  id: Str,
-  title: Title,
-  author: Str,
-  played: Playthrough,
-) -> Level {
+pub fn State.save_level(edit self, id: Str, title: Title, author: Str, played: Playthrough) {
   claim if (old self).is_up_to_date() { @is_up_to_date() }
+  claim @levels.row(id) is some(saved) and saved.puzzle == played.puzzle
 
   level = Level { title, author, puzzle: played.puzzle, verdict: played.verdict_under(@ruleset) }
   @levels.put(id, level)
-  level
 }
 
 pub fn State.remove_level(edit self, id: Str) { @levels.remove(id) }

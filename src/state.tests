@@ -3,7 +3,7 @@
 import ./samples { mine, puzzle }
 
 fn add_level(edit state: State, id: Str, author: Str) {
-  _ = state.save_level(id, "Walk", author, Playthrough(state.ruleset, puzzle("@G", "R")))
+  state.save_level(id, "Walk", author, Playthrough(state.ruleset, puzzle("@G", "R")))
 }
 
 // Returns whether the rules allow this edit, starting from a State with one level, by Ann.

@@ -1,12 +1,30 @@
 // How levels and their verdicts look in replies.
 import json { Json }
 import ./board { Puzzle }
-import ./replay { Frame, Status, Verdict }
-import ./state { Level }
+import ./replay { Frame, Status, Verdict, wins_at }
+import ./state { Level, State }
 
-pub data VerdictView is Json { playable: Bool, won_early: Bool, status: Status, moves_played: Int }
+// Only this module can make one, so no route can word a verdict in its own way.
+pub type VerdictView {
+  pub readonly playable: Bool,
+  pub readonly won_early: Bool,
+  pub readonly status: Status,
+  pub readonly moves_played: Int,
+}
+
+pub VerdictView is Json
+
+// This spells out the two flags, so that a slip in a method of Verdict fails the proof.
+pub spec fn VerdictView.shows(self, verdict: Verdict, puzzle: Puzzle) -> Bool {
+  @status == verdict.status
+    and @moves_played == verdict.moves_played
+    and @playable == (verdict.status is :won and verdict.moves_played >= 1)
+    and @won_early == (verdict.status is :won and verdict.moves_played < puzzle.solution.size)
+}
 
 pub fn VerdictView.new(verdict: Verdict, puzzle: Puzzle) -> VerdictView {
+  claim result.shows(verdict, puzzle)
+
   VerdictView {
     playable: verdict.is_playable(),
     won_early: verdict.is_won_early(puzzle),
@@ -17,7 +35,13 @@ pub fn VerdictView.new(verdict: Verdict, puzzle: Puzzle) -> VerdictView {
 
 pub data FrameView is Json { board: List<Text>, status: Status, chain_steps: Int }
 
+pub spec fn FrameView.shows(self, frame: Frame) -> Bool {
+  @status == frame.status and @chain_steps == frame.chain_steps and @board == frame.board.rows()
+}
+
 pub fn FrameView.new(frame: Frame) -> FrameView {
+  claim result.shows(frame)
+
   FrameView { board: frame.board.rows(), status: frame.status, chain_steps: frame.chain_steps }
 }
 
@@ -30,6 +54,14 @@ pub data LevelView is Json {
   verdict: VerdictView,
 }
 
+// It has the title, the author and the verdict of the level that's stored under its id.
+pub spec fn LevelView.is_stored_in(self, state: State) -> Bool {
+  state.levels.row(@id) is some(level)
+    and @title == level.title
+    and @author == level.author
+    and @verdict.shows(level.verdict, level.puzzle)
+}
+
 pub fn LevelView.new(id: Str, level: Level) -> LevelView {
   LevelView {
     id,
@@ -39,4 +71,11 @@ pub fn LevelView.new(id: Str, level: Level) -> LevelView {
     solution: board.format_moves(level.puzzle.solution),
     verdict: VerdictView(level.verdict, level.puzzle),
   }
+}
+
+// What an author is told is true of the game, and not only of the store.
+pub proof fn playable_in_a_reply_means_a_win(view: LevelView, state: State) {
+  require state.is_up_to_date() and view.is_stored_in(state)
+  claim state.levels.row(view.id) is some(level)
+    and view.verdict.playable == any n: Int { wins_at(state.ruleset, level.puzzle, n) }
 }
