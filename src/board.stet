@@ -36,6 +36,12 @@ pub fn Board.cell_at(self, x: Int, y: Int) -> Int {
 }
 
 pub fn Board.rows(self) -> List<Text> {
+  claim never panics
+  claim result.size == @height
+  claim if @cells.all(is_symbol) {
+    every y in 0..@height { result[y].bytes == @cells[y * @width..(y + 1) * @width] }
+  }
+
   List.filled_by(@height, y => @cells[y * @width..(y + 1) * @width].utf8_lossy())
 }
 

@@ -2,6 +2,7 @@
 import json { Json }
 import ./impact { assess, Difference, Impact }
 import ./prepared { Trial }
+import ./ruleset { Ruleset }
 import ./state { Level, State }
 import ./views { FrameView, VerdictView }
 import ./board
@@ -16,6 +17,23 @@ pub data Entry {
   before: VerdictView,
   after: VerdictView,
   first_difference: DifferenceView,
+}
+
+// It has this level's two verdicts, its first different move, and the boards after that move.
+spec fn Entry.describes(self, level: Level, impact: Impact) -> Bool {
+  shown = @first_difference
+  @title == level.title
+    and @author == level.author
+    and @before.shows(impact.before, level.puzzle)
+    and @after.shows(impact.after, level.puzzle)
+    and impact.first_difference is some(first)
+    and shown.move == first.move
+    and shown.before.shows(first.before)
+    and shown.after.shows(first.after)
+    and match level.puzzle.solution.get(first.move - 1) {
+      some(way) => shown.direction is some(letter) and letter.bytes == [way.letter]
+      none => shown.direction is none
+    }
 }
 
 fn Entry.new(id: Str, level: Level, impact: Impact, first: Difference) -> Entry {
@@ -45,38 +63,91 @@ pub data Report is Json {
   changed: List<Entry> = [],
 }
 
-spec fn names(entries: [Entry], id: Text, impact: Impact) -> Bool {
-  any entry in entries {
-    entry.id == id and impact.first_difference?.move == entry.first_difference.move
+spec type Heading = broken | won_early | fixed | changed
+
+spec fn Report.under(self, heading: Heading) -> [Entry] {
+  match heading {
+    :broken => @broken
+    :won_early => @won_early
+    :fixed => @fixed
+    :changed => @changed
   }
 }
 
-// If the level breaks or is now won early, it's listed as such, with its first different move.
-// This spells those out, so that a slip in `Impact.breaks` or `Impact.wins_early` fails the proof.
-spec fn Report.covers(self, id: Text, level: Level, impact: Impact) -> Bool {
+// This spells out what each list is for, so that a slip in a method of Impact fails the proof.
+spec fn belongs(heading: Heading, level: Level, impact: Impact) -> Bool {
   (before, after) = (impact.before, impact.after)
-  is_early = after.status is :won and after.moves_played < level.puzzle.solution.size
+  was_playable = before.status is :won and before.moves_played >= 1
+  is_playable = after.status is :won and after.moves_played >= 1
   is_same_win = before.status is :won and before.moves_played == after.moves_played
-  (if before.is_playable() and not after.is_playable() { names(@broken, id, impact) })
-    and (if is_early and not is_same_win { names(@won_early, id, impact) })
+  is_early =
+    after.status is :won and after.moves_played < level.puzzle.solution.size and not is_same_win
+  match heading {
+    :broken => was_playable and not is_playable
+    :won_early => is_early
+    :fixed => is_playable and not was_playable
+    :changed => impact.first_difference is not none and was_playable == is_playable and not is_early
+  }
+}
+
+// Each list has just the stored levels that belong in it, once each, and describes them truly.
+pub spec fn Report.is_exact(self, state: State, proposed: Ruleset) -> Bool {
+  @levels_replayed == state.levels.size() and every heading: Heading {
+    entries = @under(heading)
+    (every entry in entries {
+      state.levels.row(entry.id) is some(level)
+        and belongs(heading, level, assess(state.ruleset, proposed, level.puzzle))
+        and entry.describes(level, assess(state.ruleset, proposed, level.puzzle))
+    })
+      and (every id: Text {
+        if state.levels.row(id) is some(level)
+            and belongs(heading, level, assess(state.ruleset, proposed, level.puzzle)) {
+          any entry in entries { entry.id == id }
+        }
+      })
+      and every j in 0..entries.size {
+        every i in 0..j { entries[i].id != entries[j].id }
+      }
+  }
 }
 
 pub fn Report.new(state: State, trial: Trial) -> Report {
-  claim every id: Text {
-    if state.levels.row(id) is some(level) {
-      result.covers(id, level, assess(state.ruleset, trial.proposed, level.puzzle))
-    }
-  }
+  claim result.is_exact(state, trial.proposed)
 
   levels = state.levels.all().to_list()
   var report = Report { levels_replayed: levels.size }
   for done, (id, level) in levels {
-    invariant every i in 0..done {
-      report.covers(
-        levels[i].0,
-        levels[i].1,
-        assess(state.ruleset, trial.proposed, levels[i].1.puzzle),
-      )
+    invariant report.levels_replayed == levels.size
+    invariant every heading: Heading {
+      every entry in report.under(heading) {
+        state.levels.row(entry.id) is some(listed)
+          and belongs(heading, listed, assess(state.ruleset, trial.proposed, listed.puzzle))
+          and entry.describes(listed, assess(state.ruleset, trial.proposed, listed.puzzle))
+      }
+    }
+
+    invariant every heading: Heading {
+      every i in 0..done {
+        if belongs(
+          heading,
+          levels[i].1,
+          assess(state.ruleset, trial.proposed, levels[i].1.puzzle),
+        ) {
+          any entry in report.under(heading) { entry.id == levels[i].0 }
+        }
+      }
+    }
+
+    invariant every heading: Heading {
+      every entry in report.under(heading) {
+        every i in done..levels.size { entry.id != levels[i].0 }
+      }
+    }
+
+    invariant every heading: Heading {
+      every j in 0..report.under(heading).size {
+        every i in 0..j { report.under(heading)[i].id != report.under(heading)[j].id }
+      }
     }
 
     report.add(id, level, trial.impact(state.ruleset, id, level.puzzle))
@@ -86,6 +157,20 @@ pub fn Report.new(state: State, trial: Trial) -> Report {
 }
 
 fn Report.add(edit self, id: Str, level: Level, impact: Impact) {
+  proved require impact.first_difference is not none or impact.before == impact.after
+  claim @levels_replayed == old @levels_replayed
+  claim every heading: Heading {
+    (earlier, now) = ((old self).under(heading), @under(heading))
+    if belongs(heading, level, impact) {
+      now.last() is some(added)
+        and now == earlier + [added]
+        and added.id == id
+        and added.describes(level, impact)
+    } else {
+      now == earlier
+    }
+  }
+
   first = impact.first_difference else return
   entry = Entry(id, level, impact, first)
   wins_early = impact.wins_early(level.puzzle)
