@@ -25,6 +25,9 @@ claim never uses views.VerdictView.new except [
   report.Report.new,
 ]
 
+// No route can replace the rules without the check that its lead has seen the current ones.
+claim never uses state.State.publish except [rule_changes.adopt]
+
 fn add_routes(edit router: http.Router<Text>) {
   accounts.add_routes(edit router)
   rule_changes.add_routes(edit router)

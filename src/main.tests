@@ -3,7 +3,7 @@ import json
 import tasks
 import server/access_test { Customer }
 import server/request_search
-import server/scenarios { Reply, TestClient, anonymous, as_user, kill, start }
+import server/scenarios { Reply, TestClient, anonymous, as_user, kill, start, stored_rows }
 import ./ruleset { Orientation, Trigger }
 import ./samples { mine_json }
 
@@ -151,15 +151,40 @@ test "rules with a mistake are refused, and the reply names the field" with scen
   })
 }
 
+test "a proposal for any other version is refused, even if those rules were the same"
+    with scenarios {
+  with_server(() => {
+    (lee, ann) = open_studio()
+    _ = submit(ann, "Push", "@C. #G#", "RD")
+    expect lee.put("/rules", proposal(1, heavy_crates())).status() == 200
+    expect lee.put("/rules", proposal(2, mine_json)).status() == 200
+
+    saved = stored_rows()
+    for version in [-1, 0, 1, 2, 4, Int.max_value()] {
+      body = proposal(version, heavy_crates())
+      for reply in [lee.post("/rules/preview", body), lee.put("/rules", body)] {
+        expect reply.status() == 409 and reply.contains("stale_version")
+      }
+    }
+
+    expect stored_rows() == saved
+  })
+}
+
 test "when two leads change the same version at once, only one succeeds" with scenarios {
   with_server(() => {
     leads = [hire("lee", "lead"), hire("liz", "lead")]
+    rulesets = [copy mine_json, heavy_crates()]
     statuses = simulate(only: [], () => {
-      tasks.map_index(2, i => leads[i].put("/rules", proposal(0, mine_json)).status())
+      tasks.map_index(2, i => leads[i].put("/rules", proposal(0, rulesets[i])).status())
     })
 
     expect statuses.has(200) and statuses.has(409)
-    expect leads[0].get("/rules").int_at("version") == 1
+
+    published = leads[0].get("/rules")
+    expect published.int_at("version") == 1
+    expect published.text_at("ruleset.rules.1.after")
+      == if statuses[0] == 200 { ".@C" } else { "@C." }
   })
 }
 
@@ -300,7 +325,9 @@ test "a preview reports what would break, changes nothing, and matches the publi
     expect ann.post("/rules/preview", proposal(1, heavy_crates())).status() == 403
     expect lee.post("/rules/preview", proposal(0, heavy_crates())).status() == 409
 
+    saved = stored_rows()
     preview = lee.post("/rules/preview", proposal(1, heavy_crates()))
+    expect stored_rows() == saved and stored_rows("levels").size == 2
     expect preview.int_at("report.levels_replayed") == 2
     expect preview.int_at("report.broken.size") == 1
       and preview.text_at("report.broken.0.id") == push

@@ -2,11 +2,13 @@
 import error
 import json { Json }
 import server/http { Request, Response }
+import server/saved_state
 import server/verbs { Verbs }
 import ./access { Author, Lead }
+import ./prepared { Trial }
 import ./report { Report }
 import ./ruleset { Ruleset }
-import ./state { database }
+import ./state { database, State }
 
 pub fn add_routes(edit router: http.Router<Text>) {
   router.read("GET /rules", show)
@@ -47,11 +49,20 @@ fn Proposal.check_based_on(self, current_version: Int) {
 data Answer is Json { version: Int, report: Report }
 
 fn preview(_: Lead, request: Request, proposal: Proposal) -> Answer {
+  claim never uses saved_state.Store except [saved_state.Database.read]
+
   proposal.validate()
-  database.read(request, state => {
-    proposal.check_based_on(state.version)
-    Answer { version: state.version, report: Report(state, state.try_rules(proposal.ruleset)) }
-  })
+  database.read(request, state => foresee(state, proposal))
+}
+
+fn foresee(state: State, proposal: Proposal) -> Answer {
+  claim succeeds == (proposal.version == state.version)
+  claim if succeeds {
+    result.version == state.version and result.report.is_exact(state, proposal.ruleset)
+  }
+
+  proposal.check_based_on(state.version)
+  Answer { version: state.version, report: Report(state, state.try_rules(proposal.ruleset)) }
 }
 
 fn publish(lead: Lead, request: Request, proposal: Proposal) -> Response {
@@ -61,12 +72,30 @@ fn publish(lead: Lead, request: Request, proposal: Proposal) -> Response {
 
   // Authors may have saved many levels meanwhile. Catching up leaves few for the write to replay.
   trial = database.read(request, state => Frozen.of(state.complete(first_pass.value)))
-  database.write(request, lead, (state, _) => {
-    // This is checked only here, so that a retry with the same idempotency key gets its first
-    // reply.
-    proposal.check_based_on(state.version)
-    report = Report(state, trial)
-    state.publish(trial)
-    http.json_of(200, Answer { version: state.version, report })
-  })
+
+  // The version is checked only in the write, so that a retry with the same idempotency key gets
+  // its first reply.
+  database.write(request, lead, (state, _) => http.json_of(200, adopt(edit state, proposal, trial)))
+}
+
+// main.stet makes this the only way to change the rules.
+fn adopt(edit state: State, proposal: Proposal, trial: Trial) -> Answer {
+  require trial.proposed == proposal.ruleset
+
+  // It goes ahead just when the lead started from the rules that are now in force.
+  claim succeeds == (proposal.version == (old state).version)
+  claim if fails { identical(state, old state) }
+  claim if succeeds {
+    state.ruleset == proposal.ruleset
+      and state.version == proposal.version + 1
+      and state.is_up_to_date()
+      and state.has_levels_of(old state)
+      and result.version == state.version
+      and result.report.is_exact(old state, proposal.ruleset)
+  }
+
+  proposal.check_based_on(state.version)
+  report = Report(state, trial)
+  state.publish(trial)
+  Answer { version: state.version, report }
 }

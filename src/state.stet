@@ -45,25 +45,40 @@ pub fn State.save_level(edit self, id: Str, title: Title, author: Str, played: P
 
 pub fn State.remove_level(edit self, id: Str) { @levels.remove(id) }
 
-pub fn State.try_rules(self, proposed: Ruleset) -> Trial { @complete(Trial(@ruleset, proposed)) }
+pub fn State.try_rules(self, proposed: Ruleset) -> Trial {
+  claim result.proposed == proposed
+
+  @complete(Trial(@ruleset, proposed))
+}
 
 // Adds the levels that the trial hasn't seen.
 pub fn State.complete(self, take trial: Trial) -> Trial {
+  claim result.proposed == (old trial).proposed
+
   for row in @levels.all() { trial.add(row.key(), row.value().puzzle) }
 
   trial
 }
 
+// It has the same levels as `earlier`, and only their verdicts may be different.
+pub spec fn State.has_levels_of(self, earlier: State) -> Bool {
+  every id: Text {
+    match (earlier.levels.row(id), @levels.row(id)) {
+      (some(was), some(now)) => now == Level { ..was, verdict: now.verdict }
+      (none, none) => true
+      else => false
+    }
+  }
+}
+
 // Replaces the rules, and every level's verdict along with them.
 pub fn State.publish(edit self, trial: Trial) {
-  claim @is_up_to_date()
+  claim @is_up_to_date() and @has_levels_of(old self)
+  claim @ruleset == trial.proposed and @version == old @version + 1
 
   ids = @levels.keys_in(:all)
   for done, id in ids {
-    invariant every other: Text {
-      (@levels.row(other) is none) == ((old @levels).row(other) is none)
-    }
-
+    invariant @has_levels_of(old self)
     invariant every i in 0..done {
       @levels.row(ids[i]) is some(earlier)
         and earlier.verdict == judge(trial.proposed, earlier.puzzle)
