@@ -35,6 +35,8 @@
 - Earlier versions of the rules and of a level aren't kept. Of two edits to a level, the later wins.
 - Replaying one level may take 30 s, and a rule change 10 minutes. Past that the request gets a 5xx
   and saves nothing, so a machine's speed never decides a verdict.
+- When a different build starts, it replays every level before it listens, with no time limit. It
+  corrects their verdicts with no report or new version, and doesn't start if it can't save them.
 - A lead can give roles up to lead, but only to those below them, so it takes the admin to demote a
   lead. Levels stay when their author loses access.
 - A title has 1 to 200 characters, a tile's or a rule's name 1 to 80, and a pattern 1 to 32 tiles.

@@ -28,3 +28,6 @@ pub type Lead = http.Staff<Text>
 pub fn may_change_level(tx: Tx, author_id: Str) -> Bool {
   tx.role >= Role.lead.rank or (tx.role >= Role.author.rank and tx.user_id == author_id)
 }
+
+// Whether this change is made for no member, as the one at startup is.
+pub fn is_by_server(tx: Tx) -> Bool { tx.user_id == "" }

@@ -15,6 +15,7 @@ import ./levels
 import ./report
 import ./rule_changes
 import ./state { database }
+import ./upgrade
 import ./views
 
 // A reply gets a level's verdict only from these, which each claim that it's the right one.
@@ -27,6 +28,9 @@ claim never uses views.VerdictView.new except [
 
 // No route can replace the rules without the check that its lead has seen the current ones.
 claim never uses state.State.publish except [rule_changes.adopt]
+
+// Nothing is served while the verdicts may be another build's.
+claim before http.serve { upgrade.replay_if_new_build returned _ }
 
 fn add_routes(edit router: http.Router<Text>) {
   accounts.add_routes(edit router)
@@ -52,6 +56,7 @@ fn main() {
   // Check the settings first, since opening the data may upgrade it, and that can't be undone.
   http_config.validate(host)
   with saved_state.Store = database.open() {
+    upgrade.replay_if_new_build()
     members.add_admin_from_env("ADMIN_NAME", "ADMIN_PASSWORD", database, Role.admin.rank)
     cores.each(config.core_count(port), _ => {
       http.serve(

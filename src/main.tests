@@ -1,15 +1,20 @@
 // These tests run the real server on a simulated network, disk and clock.
 import json
+import runtime
 import tasks
 import server/access_test { Customer }
 import server/request_search
-import server/scenarios { Reply, TestClient, anonymous, as_user, kill, start, stored_rows }
+import server/rules
+import server/scenarios {
+  Reply, TestClient, anonymous, as_user, checkpoint, kill, power_loss, send_sigterm, start,
+  start_build, stored_rows,
+}
 import ./ruleset { Orientation, Trigger }
 import ./samples { mine_json }
 
-fn with_server(scenario: fn()) {
-  scenarios.run(main, settings: ["ADMIN_NAME=boss", "ADMIN_PASSWORD=boss password"], scenario)
-}
+const admin_settings: [Str] = ["ADMIN_NAME=boss", "ADMIN_PASSWORD=boss password"]
+
+fn with_server(scenario: fn()) { scenarios.run(main, settings: admin_settings, scenario) }
 
 fn sign_up(name: Str) -> TestClient {
   as_user(name).with_login(anonymous().post("/join", "name={name}&password={name}+password", :form))
@@ -258,6 +263,70 @@ test "whatever fails, the rules and the verdicts change together" with scenarios
     version = ann.get("/rules").int_at("version")
     if reply.end is :status(200) { expect version == 2 }
     for id in ids { expect is_playable(ann, id) == (version == 1) }
+  })
+}
+
+// With GAME=lenient, this stands for a release in which every level is won by its first move.
+fn either_release() -> u8 {
+  if Env.get("GAME") == "lenient" {
+    misjudge_stored_levels() catch _ { return 1 }
+  }
+
+  main()
+}
+
+fn misjudge_stored_levels() {
+  build = runtime.read(:build_id)
+  with saved_state.Store = database.open() {
+    database.change(rules.no_caller(), (stored, _) => {
+      stored.judge_again(build)
+      state.misjudge(edit stored)
+    })
+
+    database.close()
+  }
+}
+
+// Leaves a level that wins and one that doesn't, with the server stopped and both marked playable.
+fn save_lenient_verdicts() -> (TestClient, Text, Text) {
+  (_, ann) = open_studio()
+  (winning, losing) = (submit(ann, "Walk", "@.G", "RR"), submit(ann, "Wall", "@#G", "RR"))
+  send_sigterm()
+  start_build(1, ["GAME=lenient"])
+  expect is_playable(ann, winning) and is_playable(ann, losing)
+  send_sigterm()
+  (ann, winning, losing)
+}
+
+test "a newer or an older build replays the levels before it serves them" with scenarios {
+  scenarios.run(either_release, settings: admin_settings, () => {
+    (ann, winning, losing) = save_lenient_verdicts()
+    upgraded = checkpoint()
+    start_build(each(0, 2), ["GAME=real"])
+    expect upgraded.was_logged("replaying 2 levels")
+    expect is_playable(ann, winning) and not is_playable(ann, losing)
+    expect ann.get("/levels/{winning}").int_at("verdict.moves_played") == 2
+    expect ann.get("/rules").int_at("version") == 1
+
+    // The same build doesn't do it twice.
+    restarted = checkpoint()
+    power_loss()
+    start([])
+    expect not restarted.was_logged("replaying") and not is_playable(ann, losing)
+  })
+}
+
+// This runs many times, with a crash, a power loss or a disk fault at each write in turn.
+test "whatever fails as a new build starts, it never serves the old verdicts" with scenarios {
+  scenarios.run(either_release, settings: admin_settings, () => {
+    (ann, winning, losing) = save_lenient_verdicts()
+    reply = simulate(() => {
+      start_build(2, ["GAME=real"])
+      ann.get("/levels/{losing}")
+    })
+
+    if reply.end is :status(200) { expect reply.json_at("verdict.playable") == "false" }
+    expect is_playable(ann, winning) and not is_playable(ann, losing)
   })
 }
 

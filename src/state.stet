@@ -12,11 +12,13 @@ pub type Title = Text where 1 <= it.char_count() <= 200
 // `author` is the id of the member who submitted it, and `verdict` is under the current rules.
 pub data Level { title: Title, author: Text, puzzle: Puzzle, verdict: Verdict }
 
-// `version` counts the rulesets that have been published.
+// `version` counts the rulesets that have been published. `judged_by` is the id of the build that
+// worked out the verdicts, if that's known.
 pub type State {
   pub readonly version: Int = 0,
   pub readonly ruleset: Ruleset = Ruleset.empty(),
   pub readonly levels: store.Table<Text, Level> = store.Table(),
+  pub readonly judged_by: Int? = none,
 }
 
 pub State is store.Tables
@@ -93,12 +95,33 @@ pub fn State.publish(edit self, trial: Trial) {
   @version += 1
 }
 
+// Replays every level. This relies on none of the stored verdicts, since another build may have
+// played the game differently.
+pub fn State.judge_again(edit self, build: Int?) {
+  claim @is_up_to_date() and @has_levels_of(old self)
+  claim @judged_by == build and @ruleset == old @ruleset and @version == old @version
+
+  ids = @levels.keys_in(:all)
+  for done, id in ids {
+    invariant @has_levels_of(old self)
+    invariant every i in 0..done {
+      @levels.row(ids[i]) is some(earlier) and earlier.verdict == judge(@ruleset, earlier.puzzle)
+    }
+
+    level = @levels.get(id) else panic("the id came from this table")
+    verdict = judge(@ruleset, level.puzzle)
+    if verdict != level.verdict { @levels.put(id, Level { ..level, verdict }) }
+  }
+
+  @judged_by = build
+}
+
 pub State is saved_state.Stored {
   keeps_members = true
 
   fn rules(before: State, after: State, edit tx: Tx) {
     // A new field won't compile until it's listed here.
-    State { version, ruleset, levels } = after
+    State { version, ruleset, levels, judged_by } = after
 
     if version != before.version or ruleset != before.ruleset {
       tx.guard_rule("only a lead changes the rules", tx.role >= Role.lead.rank)
@@ -109,12 +132,21 @@ pub State is saved_state.Stored {
       levels.all_new_values(before.levels, level => level.author, id => id == tx.user_id)
     tx.guard_rule("a level's author is the member who submitted it", true_author)
 
+    // The server itself may correct a verdict, and nothing else.
     is_permitted = levels.all_changes(before.levels, (_, old_level, new_level) => {
       level = old_level else new_level else return true
+      if access.is_by_server(tx) and old_level is some(was) and new_level is some(now) {
+        return now == Level { ..was, verdict: now.verdict }
+      }
+
       access.may_change_level(tx, level.author)
     })
 
     tx.guard_rule("only its author or a lead changes a level", is_permitted)
+
+    if judged_by != before.judged_by {
+      tx.guard_rule("only the server says which build gave the verdicts", access.is_by_server(tx))
+    }
 
     // Each rule change replays them all, so this bounds its work.
     tx.guard_rule(
@@ -126,6 +158,7 @@ pub State is saved_state.Stored {
     // package.stet keeps routes from skipping this proof.
     if not tx.skips_proof {
       proved require if before.is_up_to_date() { after.is_up_to_date() }
+      proved require if judged_by != before.judged_by { after.is_up_to_date() }
     }
   }
 }

@@ -48,3 +48,22 @@ test "the workshop has at most 5,000 levels" {
     state => for i in 0..5_000 { add_level(edit state, "{i}", "ann") },
   )
 }
+
+// Marks every level as playable, as a build with another idea of the game might have.
+pub fn misjudge(edit state: State) {
+  for (id, level) in state.levels.all().to_list() {
+    state.levels.put(id, Level { ..level, verdict: Verdict { status: :won, moves_played: 1 } })
+  }
+}
+
+test "the server may correct a verdict, but not otherwise change a level" {
+  expect is_allowed("", :outsider, state => state.judge_again(7))
+  expect not is_allowed("lee", :lead, state => state.judge_again(7))
+  expect is_allowed("", :outsider, misjudge)
+  expect not is_allowed("bo", :author, misjudge)
+  expect not is_allowed("", :outsider, state => state.remove_level("first"))
+  expect not is_allowed("", :outsider, state => add_level(edit state, "second", ""))
+  expect not is_allowed("", :outsider, state => {
+    _ = state.levels.update("first", level => { level.title = "Run" })
+  })
+}
