@@ -125,12 +125,14 @@ pub State is saved_state.Stored {
 
     if version != before.version or ruleset != before.ruleset {
       tx.guard_rule("only a lead changes the rules", tx.role >= Role.lead.rank)
-      tx.guard_rule("new rules get the next version", version - 1 == before.version)
+      kept_version = tx.keeps_rule("new rules get the next version", version - 1 == before.version)
+      proved require kept_version
     }
 
     true_author =
       levels.all_new_values(before.levels, level => level.author, id => id == tx.user_id)
-    tx.guard_rule("a level's author is the member who submitted it", true_author)
+    kept_true_author = tx.keeps_rule("a level's author is the member who submitted it", true_author)
+    proved require kept_true_author
 
     // The server itself may correct a verdict, and nothing else.
     is_permitted = levels.all_changes(before.levels, (_, old_level, new_level) => {
@@ -145,7 +147,9 @@ pub State is saved_state.Stored {
     tx.guard_rule("only its author or a lead changes a level", is_permitted)
 
     if judged_by != before.judged_by {
-      tx.guard_rule("only the server says which build gave the verdicts", access.is_by_server(tx))
+      kept_build =
+        tx.keeps_rule("only the server says which build gave the verdicts", access.is_by_server(tx))
+      proved require kept_build
     }
 
     // Each rule change replays them all, so this bounds its work.
