@@ -34,7 +34,8 @@
 - Publishing reports on the levels as they are then, which may differ from an earlier preview.
 - Earlier versions of the rules and of a level aren't kept. Of two edits to a level, the later wins.
 - Replaying one level may take 30 s, and a rule change 10 minutes. Past that the request gets a 5xx
-  and saves nothing, so a machine's speed never decides a verdict.
+  and saves nothing, so a machine's speed never decides a verdict. A save that has begun is waited
+  for, however slow the disk is.
 - When a different build starts, it replays every level before it listens, with no time limit. It
   corrects their verdicts with no report or new version, and doesn't start if it can't save them.
 - A lead can give roles up to lead, but only to those below them, so it takes the admin to demote a

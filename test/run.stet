@@ -1,43 +1,13 @@
 // Fills the built server with 5,000 of the largest grids, and changes 200 rules while an author is
-// still saving levels. It's run in an empty folder, with the program's path in PROGRAM, a free port
-// in PORT, and its address in URL.
+// still saving levels.
 import exec
-import json { Json }
-import settings
+import json
 import tasks
 import web
-
-data Login is Json { name: Text, password: Text }
-data Session is Json { token: Text }
-data Submission is Json { title: Text, grid: List<Text>, solution: Text }
-data Tile { name: Text, symbol: Text }
-data Rule { name: Text, on: Text, direction: Text, before: Text, after: Text }
-data Goal { tile: Text, at_most: Int }
-data Ruleset { tiles: List<Tile>, rules: List<Rule>, win: List<Goal> }
-data Proposal is Json { version: Int, ruleset: Ruleset }
+import ./workshop { check, Goal, Proposal, Rule, Ruleset, send, start, status_of, Submission, Tile }
 
 const max_levels = 5_000
 const late_levels = 500
-
-const admin = Login { name: "boss", password: "a long password" }
-
-// Starts the server, and waits until it says that it's ready.
-fn start() -> exec.Child {
-  program = settings.program("PROGRAM") else panic("PROGRAM isn't set")
-  options = exec.Start {
-    output: :pipe,
-    error: :inherit,
-    overrides: exec.any_environment(),
-    settings: [
-      exec.EnvVar { name: "ADMIN_NAME", value: "boss" },
-      exec.EnvVar { name: "ADMIN_PASSWORD", value: "a long password" },
-    ],
-  }
-
-  :started(server) = exec.start(program, options) else panic("the server didn't start")
-  if Exec.stream(server, :output)?.next() is none { panic("the server didn't start") }
-  server
-}
 
 // The player walks about, and has to collect the one gem unless `spare_gems` is 1.
 fn proposal(version: Int, spare_gems: Int) -> Proposal {
@@ -61,29 +31,13 @@ fn level(moves: Int) -> Submission {
   Submission { title: "é".repeat(200), grid, solution: "DU".repeat(moves / 2 - 1) + "RR" }
 }
 
-fn send<T: Json>(api: web.Client, method: Literal, path: Url, body: T) -> json.Doc {
-  json.parse(
-    api.request(path, web.Request {
-      method,
-      body: :json(json.encode(body)),
-      max_body: 64 << 20,
-    }).body
-  )
-}
-
 fn submit(api: web.Client, count: Int, moves: Int) {
   for _ in 0..count { _ = send(api, "POST", "/levels", level(moves)) }
 }
 
-fn check(holds: Bool, what: Literal) {
-  if not holds { panic("expected that {what}") }
-}
-
 fn main() {
-  url = settings.url("URL") else panic("URL isn't set")
-  var api = web.Client { site: web.site(url), timeout: 5m }, server = start()
-  token = api.post_json<Session>("/login", json.encode(admin)).token
-  api.auth = web.bearer_from_secret(copy token, url)
+  var server = start()
+  api = workshop.log_in()
 
   _ = send(api, "PUT", "/rules", proposal(0, spare_gems: 0))
   longest = send(api, "POST", "/levels", level(moves: 1_000)).at("id").text()
@@ -97,8 +51,7 @@ fn main() {
     if i == 1 { submit(api, late_levels, moves: 10) }
   })
 
-  extra = api.send("/levels", web.Request { method: "POST", body: :json(json.encode(level(10))) })
-  check(extra is :response(reply) and reply.status == 409, "a level over the quota is refused")
+  check(status_of(api, "POST", "/levels", level(10)) == 409, "a level over the quota is refused")
 
   // The levels and their verdicts are really on the disk.
   _ = exec.stop(server, :kill, 0s)

@@ -1,0 +1,36 @@
+// Previews and publishes rules under which the stored levels take hours to replay. Both requests
+// pass their limit of 10 minutes, and nothing may be saved. README.md says how to run this.
+import exec
+import tasks
+import ../test/slow_game { level, proposal }
+import ../test/workshop { check, send, start, status_of }
+
+fn main() {
+  var server = start()
+  api = workshop.log_in()
+  _ = send(api, "PUT", "/rules", proposal(0, is_slow: false))
+  for _ in 0..50 { _ = send(api, "POST", "/levels", level("Long", moves: 999)) }
+  (rules, levels) = (api.get("/rules").body, api.get("/levels").body)
+
+  slow = proposal(1, is_slow: true)
+  statuses = tasks.map_index(2, i => {
+    if i == 0 {
+      status_of(api, "PUT", "/rules", slow)
+    } else {
+      status_of(api, "POST", "/rules/preview", slow)
+    }
+  })
+
+  check(statuses == [503, 504], "both requests are stopped")
+  check(exec.stop(server, :term, 10s) is :exited(0), "the replays have really ended")
+  server = start()
+  check(
+    api.get("/rules").body == rules and api.get("/levels").body == levels,
+    "nothing has changed",
+  )
+  check(
+    status_of(api, "PUT", "/rules", proposal(1, is_slow: false)) == 200,
+    "other rules are published",
+  )
+  check(exec.stop(server, :term, 10s) is :exited(0), "the server stops cleanly")
+}
