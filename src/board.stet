@@ -14,12 +14,26 @@ pub type Side = Int where 1 <= it <= max_side
 // `cells` has each tile's symbol, row by row from the top left.
 pub data Board { width: Side, height: Side, cells: List<u8> } where cells.size == width * height
 
+spec fn is_grid(rows: [Text]) -> Bool {
+  1 <= rows.size <= 32
+    and 1 <= rows[0].size <= 32
+    and every row in rows { row.size == rows[0].size and row.bytes.all(is_symbol) }
+}
+
 // Returns none unless the rows make a rectangle of symbols that's within the size limit.
 pub fn Board.parse(rows: [Text]) -> Board? {
+  claim (result is not none) == is_grid(rows)
+  claim if result is some(board) { board.rows() == rows }
+
   height = try Side.of(rows.size)
   width = try Side.of(rows[0].size)
   var cells = List<u8>()
-  for row in rows {
+  for done, row in rows {
+    invariant cells.size == done * width and cells.all(is_symbol)
+    invariant every y in 0..done {
+      rows[y].size == width and rows[y].bytes == cells[y * width..(y + 1) * width]
+    }
+
     if row.size != width or not row.bytes.all(is_symbol) { return none }
     cells.extend(row)
   }
@@ -56,9 +70,15 @@ pub type Moves = List<Direction> where it.size <= max_moves
 
 // Reads moves such as "RRUL". Returns none for any other letter, for no moves, or for too many.
 pub fn parse_moves(letters: Str) -> Moves? {
+  claim (result is not none)
+    == (1 <= letters.size <= 1_000 and letters.bytes.all(letter => letter is 'U' | 'D' | 'L' | 'R'))
+  claim if result is some(read_moves) { format_moves(read_moves) == letters }
+
   if not (1 <= letters.size <= max_moves) { return none }
   var moves = List<Direction>()
-  for letter in letters.bytes {
+  for done, letter in letters.bytes {
+    invariant moves.map(move => move.letter) == letters.bytes[..done]
+
     moves.push(try Direction.all.first_where(direction => direction.letter == letter))
   }
 
