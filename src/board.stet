@@ -76,9 +76,7 @@ pub fn parse_moves(letters: Str) -> Moves? {
 
   if not (1 <= letters.size <= max_moves) { return none }
   var moves = List<Direction>()
-  for done, letter in letters.bytes {
-    invariant moves.map(move => move.letter) == letters.bytes[..done]
-
+  for letter in letters.bytes {
     moves.push(try Direction.all.first_where(direction => direction.letter == letter))
   }
 

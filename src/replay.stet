@@ -159,6 +159,7 @@ pub fn judge(ruleset: Ruleset, puzzle: Puzzle) -> Verdict {
 
   claim if result.status is :repeated_board | :step_limit { result.moves_played >= 1 }
   claim (result.status is :unknown_tile) == has_unknown_tile(ruleset, puzzle.start) by {
+    // Only the starting frame can have this status.
     prove (frame_after(ruleset, puzzle, 0).status is :unknown_tile)
       == has_unknown_tile(ruleset, puzzle.start)
   }

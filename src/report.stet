@@ -117,7 +117,7 @@ pub fn Report.new(state: State, trial: Trial) -> Report {
   levels = state.levels.all().to_list()
   var report = Report { levels_replayed: levels.size }
   for done, (id, level) in levels {
-    invariant report.levels_replayed == levels.size
+    // What's listed belongs there.
     invariant every heading: Heading {
       every entry in report.under(heading) {
         state.levels.row(entry.id) is some(listed)
@@ -126,6 +126,7 @@ pub fn Report.new(state: State, trial: Trial) -> Report {
       }
     }
 
+    // Of the levels so far, what belongs is listed.
     invariant every heading: Heading {
       every i in 0..done {
         if belongs(
@@ -138,15 +139,10 @@ pub fn Report.new(state: State, trial: Trial) -> Report {
       }
     }
 
+    // No level that's still to come is listed yet, so none will be listed twice.
     invariant every heading: Heading {
       every entry in report.under(heading) {
         every i in done..levels.size { entry.id != levels[i].0 }
-      }
-    }
-
-    invariant every heading: Heading {
-      every j in 0..report.under(heading).size {
-        every i in 0..j { report.under(heading)[i].id != report.under(heading)[j].id }
       }
     }
 

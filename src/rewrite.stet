@@ -125,8 +125,6 @@ fn TileIndex.new(board: Board) -> TileIndex {
 
   var columns = List.filled(board.height, [u32(0); 256]), rows = [u32(0); 256]
   for y in 0..board.height {
-    invariant is_indexed(columns, rows, board, 0, y)
-
     for x in 0..board.width {
       invariant is_indexed(columns, rows, board, x, y)
 
