@@ -54,11 +54,13 @@ pub data LevelView is Json {
   verdict: VerdictView,
 }
 
-// It has the title, the author and the verdict of the level that's stored under its id.
+// It shows the level that's stored under its id, with that level's stored verdict.
 pub spec fn LevelView.is_stored_in(self, state: State) -> Bool {
   state.levels.row(@id) is some(level)
     and @title == level.title
     and @author == level.author
+    and @grid == level.puzzle.start.rows()
+    and @solution == board.format_moves(level.puzzle.solution)
     and @verdict.shows(level.verdict, level.puzzle)
 }
 
