@@ -9,6 +9,7 @@ import server/scenarios {
   Reply, TestClient, anonymous, as_user, checkpoint, kill, power_loss, send_sigterm, start,
   start_build, stored_rows,
 }
+import server/two_worlds
 import ./ruleset { Orientation, Trigger }
 import ./samples { mine_json }
 
@@ -458,6 +459,24 @@ test "a publishing that's sent again with its idempotency key gets the first rep
     for _ in 0..2 {
       expect lee.put("/rules", proposal(0, mine_json)).int_at("version") == 1
     }
+  })
+}
+
+// This runs with and without the studio's work, and compares all that the others are sent.
+test "nobody outside the studio can tell what's in it, even if they once worked there"
+    with scenarios {
+  two_worlds.run(with_server, worlds => {
+    (lee, eve, leaver) = (hire("lee", "lead"), sign_up("eve"), hire("bo", "author"))
+    _ = submit(leaver, "Old work", "@G", "R")
+    expect set_role(lee, "bo", "outsider").status() == 204
+
+    outsiders = [eve, leaver, anonymous()]
+    _ = worlds.secretly(owner: lee, outsiders, () => lee.put("/rules", proposal(0, mine_json)))
+    _ = worlds.secretly(
+      owner: lee,
+      outsiders,
+      () => lee.post("/levels", level("Finale", "@.G", "RR")),
+    )
   })
 }
 
