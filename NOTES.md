@@ -11,12 +11,14 @@
 - **Is there one game or several?** Here one server has one set of rules, for one studio.
 
 ## Rules that must always hold
-1. A level is marked playable only if its stored solution wins under the current rules.
+1. A level is marked playable only if its stored solution wins under the current rules, as the
+   running build plays them.
 2. The same rules, grid and moves always produce exactly the same boards.
 3. A chain reaction that repeats a board or passes the step limit is stopped and reported, and no
    other chain reaction is cut short.
 4. The report on a rule change names every level that it breaks, the first move where each behaves
-   differently, and every level that is now won early.
+   differently, and every level that is now won early. It lists no level wrongly, and none twice
+   in one list.
 5. Proposing a rule change alters nothing. Publishing one is all or nothing, and never overwrites
    rules that its lead hasn't seen.
 6. Only a lead changes the rules, only its author or a lead changes a level, and nobody outside the

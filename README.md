@@ -10,6 +10,8 @@ Build it with `stet build`, and start it. The first admin comes from the environ
     ADMIN_NAME=boss ADMIN_PASSWORD='a long password' tmp/main
 
 It listens on 127.0.0.1:8080 and keeps its data in data/. `HOST`, `PORT` and `DATA` change those.
+The first time that a different build starts on that data, it replays every level before it listens.
+
 In another shell, log in, publish rules, submit a level, and ask what immovable crates would break:
 
     TOKEN=$(curl -s 127.0.0.1:8080/login --json '{"name": "boss", "password": "a long password"}' |
@@ -87,24 +89,63 @@ gives. Move 0 means that it differs before any move is made.
 
 The limits are 5,000 levels, 32 by 32 tiles, 1,000 moves, 200 rules, 100 winning conditions and a
 `step_limit` of 10,000. A rule change took 150 s and 165 MB with the first four at their limits.
+A new build's first start took 50 s with a workshop of that size.
 
 ## What's proved, and what's tested
 
-Proved, for all rules and levels:
-- Whichever route makes a change, each stored verdict is what a replay under the current rules
-  gives. A verdict is playable just when one of the solution's moves is the first to end the game,
-  with a board that meets every winning condition.
-- A replay always ends and never panics. Each of its boards depends only on the rules, the grid and
-  the moves up to it.
+### Proved, for all rules and levels
+
+**Playing**
+- A step gives the same board as src/plain_rewrite.stet, which tries each rule at each tile. It
+  never resizes the board, or leaves a tile that wasn't there and that no rule writes. That the
+  plain version does what this page says is for a reader to judge, and is tested.
+- A replay always ends and never panics. In one build, each of its boards depends only on the rules,
+  the grid and the moves up to it.
 - A chain reaction stops at its first repeated board or at the step limit, and otherwise runs until
   it settles. One that was stopped never counts as a win.
-- A report lists every level that breaks or is now won early, with the first move where it differs.
+- A verdict says `repeated_board` or `step_limit` just when that stopped a move's chain reaction,
+  and `moves_played` is that move. It says `unknown_tile` just when the grid has one.
+- A verdict is playable just when one of the solution's moves is the first to end the game, with a
+  board that meets every winning condition.
 
-Only tested:
-- That a step rewrites tiles as described above. Steps, replays and reports are compared with a
-  plain model on random games, which also checks that a report lists no level wrongly.
-- Reading requests, validating rulesets, and wording verdicts and boards in replies.
-- Who may call each route, simultaneous writers, and crashes and disk faults while publishing.
+**Levels**
+- Every well-formed grid and solution is read as it was written, and no other is accepted.
+- Whichever route makes a change, each stored verdict stays what a replay under the current rules
+  gives. A new level's author is the member who submitted it.
+- The server looks for another build's verdicts before it serves anything. If it finds them, it
+  replaces each with what a replay gives now, and changes nothing else about a level or the rules.
+  Telling one build from another is only tested.
+- A level in a reply is the stored one, with its stored verdict, so `playable` there means that its
+  solution wins. A filtered list has no level of the other kind, and a replay shows the game's
+  boards. That a list's pages leave out no level is only tested.
 
-Checked at run time, on every save: only a lead changes the rules, each change gets the next
-version, only its author or a lead changes a level, and there are at most 5,000 levels.
+**Changing the rules**
+- Each of a report's four lists has exactly the levels that belong in it, once each. Every entry has
+  the level's true verdicts, its first different move, and the boards after that move.
+- A preview alters nothing. The compiler checks that it can only read the store.
+- Publishing goes ahead just when the proposal's `version` is the current one, and no other route
+  can publish. Every change of rules gets the next version, so rules that a lead hasn't seen are
+  never overwritten. It puts in the proposed rules, and changes only the verdicts of the levels.
+
+The proofs stop at the values that a handler is given and replies with. They take the word of Stet's
+libraries for HTTP, JSON and the store. A request that repeats an idempotency key gets its first
+reply, whose verdicts may since have changed.
+
+### Only tested
+- Steps, replays and reports against a second, separate model, on random games. The steps include
+  patterns of every length, every symbol and the largest boards.
+- That each route passes its request to the proved code and sends the answer. Reading and writing
+  JSON, and validating rulesets.
+- Who may call each route, and that no reply to an outsider depends on the rules or the levels.
+- Simultaneous writers, and crashes and disk faults while publishing or while a new build starts.
+- That a request that passes its time limit saves nothing. test/time_limit.stet does that for a
+  level. The script for a rule change takes 10 minutes, so it's run by hand:
+
+      stet build && stet build slow/rule_change_time_limit.stet --dev -o tmp/slow
+      (TOP=$PWD; cd "$(mktemp -d)" &&
+        PROGRAM=$TOP/tmp/main PORT=8099 URL=http://127.0.0.1:8099 "$TOP/tmp/slow")
+
+### Checked at run time, on every save
+- Only a lead changes the rules.
+- Only its author or a lead changes a level, except that the server may correct a verdict.
+- There are at most 5,000 levels.
