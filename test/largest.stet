@@ -1,42 +1,67 @@
-// Fills the built server with the levels that take the most JSON, and asks for the longest report.
+// Sends each of the workshop's routes its largest request, and has it make its largest reply. The
+// server library has default limits of its own, and none may refuse what README.md allows.
 import exec
+import json
 import tasks
 import ./workshop { check, Goal, Proposal, Rule, Ruleset, send, start, Submission, Tile }
 
 const max_levels = 5_000
 
-// The player walks about, and has to collect the one gem unless `spare_gems` is 1.
-fn proposal(version: Int, spare_gems: Int) -> Proposal {
-  rules = [("@.", ".@"), ("@G", ".@")].map(((before, after)) => {
-    Rule { name: "walk", on: "move", direction: "move", before, after }
+// The player walks about, and has to collect the one gem unless `spare_gems` is 1. Every list and
+// name is at its limit, and the JSON is all ASCII, as Python's is by default.
+fn proposal(version: Int, spare_gems: Int) -> json.RawJson {
+  name = "💎".repeat(80)
+  var rules = [("@.", ".@"), ("@G", ".@")].map(((before, after)) => {
+    Rule { name, on: "move", direction: "move", before, after }
   })
 
-  tiles = `. @ G "`.words().map(symbol => Tile { name: symbol, symbol })
-  Proposal {
-    version,
-    ruleset: Ruleset { tiles, rules, win: [Goal { tile: "G", at_most: spare_gems }] },
-  }
+  line = `\`.repeat(32)
+  rules.grow_to(200, Rule { name, on: "chain", direction: "right", before: line, after: line })
+  symbols = List.filled_by(94, i => u8(33 + i)).filter(symbol => symbol != '?')
+  tiles = symbols.map(symbol => Tile { name, symbol: "{Char(symbol)}" })
+  win = List.filled(100, Goal { tile: "G", at_most: spare_gems })
+  text = json.encode(Proposal { version, ruleset: Ruleset { tiles, rules, win } })
+  json.decode<json.RawJson>(text.replace("💎", `\ud83d\udc8e`))
 }
 
 // JSON takes six bytes for each character of this title, and two for each of these tiles.
-fn level(solution: Str) -> Submission {
+fn level(move: Str) -> Submission {
   var grid: List<Text> = [".@G" + `"`.repeat(29)]
   grid.grow_to(32, `"`.repeat(32))
-  Submission { title: "\u{1}".repeat(200), grid, solution }
+  Submission { title: "\u{1}".repeat(200), grid, solution: move.repeat(1_000) }
 }
 
 fn main() {
   var server = start()
   api = workshop.log_in()
   _ = send(api, "PUT", "/rules", proposal(0, spare_gems: 0))
-  tasks.each_index(4, _ => {
-    for _ in 0..max_levels / 4 { _ = send(api, "POST", "/levels", level("R".repeat(1_000))) }
+  rules = json.parse(api.get("/rules").body).at("ruleset").at("rules").items().count()
+  check(rules == 200, "every rule is shown")
+
+  id = send(api, "POST", "/levels", level("L")).at("id").text()
+  frames = json.parse(api.get("/levels/{id}/replay").body).at("frames").items().count()
+  check(frames == 1_001, "every board is shown")
+  _ = send(api, "PUT", "/levels/{id}", level("R"))
+
+  tasks.each_index(4, first => {
+    for _ in 1 + first..max_levels by 4 { _ = send(api, "POST", "/levels", level("R")) }
   })
 
+  page = json.parse(api.get("/levels?limit=200").body).at("levels").items().count()
+  check(page == 200, "the page is full")
+
   // With a gem to spare, every level is won before it begins, so it's in two of the lists.
-  report = send(api, "POST", "/rules/preview", proposal(1, spare_gems: 1))
-  for list in ["broken", "won_early"] {
-    check(report.at("report").at(list).items().count() == max_levels, "every level is listed")
+  for is_published in [false, true] {
+    change = proposal(1, spare_gems: 1)
+    answer = if is_published {
+      send(api, "PUT", "/rules", change)
+    } else {
+      send(api, "POST", "/rules/preview", change)
+    }
+
+    for list in ["broken", "won_early"] {
+      check(answer.at("report").at(list).items().count() == max_levels, "every level is listed")
+    }
   }
 
   check(exec.stop(server, :term, 10s) is :exited(0), "the server stops cleanly")
