@@ -13,8 +13,9 @@ import ./state { database, State }
 pub fn add_routes(edit router: http.Router<Text>) {
   router.read("GET /rules", show)
 
-  // These replay every level twice. With all of the sizes at their limits, that takes minutes.
-  router.with(http.Options { time_limit: 10m }, group => {
+  // These replay every level twice. With all of the sizes at their limits, that takes minutes,
+  // a proposal is 330 KB of JSON, and writing a report's 58 MB takes half a second.
+  router.with(http.Options { time_limit: 10m, max_body: 1 << 20, cpu: 5s }, group => {
     // allow(mass-assignment): nothing is saved.
     group.read("POST /rules/preview", preview)
 
