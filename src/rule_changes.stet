@@ -57,6 +57,7 @@ fn preview(_: Lead, request: Request, proposal: Proposal) -> Answer {
 }
 
 fn foresee(state: State, proposal: Proposal) -> Answer {
+  claim before State.complete { state.version == proposal.version }
   claim succeeds == (proposal.version == state.version)
   claim if succeeds {
     result.version == state.version and result.report.is_exact(state, proposal.ruleset)
@@ -67,6 +68,9 @@ fn foresee(state: State, proposal: Proposal) -> Answer {
 }
 
 fn publish(lead: Lead, request: Request, proposal: Proposal) -> Response {
+  // Nobody waits for the replays of a proposal that can't go ahead.
+  claim before State.complete(state, _) { state.version == proposal.version }
+
   proposal.validate()
 
   first_pass = database.read(request, state => Frozen.of(state.try_rules(proposal.ruleset)))
