@@ -73,14 +73,21 @@ fn publish(lead: Lead, request: Request, proposal: Proposal) -> Response {
 
   proposal.validate()
 
-  first_pass = database.read(request, state => Frozen.of(state.try_rules(proposal.ruleset)))
+  first_pass = database.read(request, state => {
+    proposal.catch_up(state, Trial(state.ruleset, proposal.ruleset))
+  })
 
   // Authors may have saved many levels meanwhile. Catching up leaves few for the write to replay.
-  trial = database.read(request, state => Frozen.of(state.complete(first_pass.value)))
+  trial = database.read(request, state => proposal.catch_up(state, first_pass.value))
 
-  // The version is checked only in the write, so that a retry with the same idempotency key gets
-  // its first reply.
+  // Only the write refuses another version, so that a retry with the same idempotency key gets its
+  // first reply.
   database.write(request, lead, (state, _) => http.json_of(200, adopt(edit state, proposal, trial)))
+}
+
+// Adds the levels that the trial hasn't seen, if the proposal can go ahead.
+fn Proposal.catch_up(self, state: State, take trial: Trial) -> Frozen<Trial> {
+  Frozen.of(if @version == state.version { state.complete(trial) } else { trial })
 }
 
 // main.stet makes this the only way to change the rules.
