@@ -1,0 +1,61 @@
+// Saves levels while the rules change, when each level takes seconds to replay. That's more than a
+// change to the store may take. Work takes no time in a scene, so this is a script.
+import exec
+import json
+import tasks
+import web
+import ./slow_game { level, proposal }
+import ./workshop { check, Goal, send, start, status_of }
+
+fn count_playable(api: web.Client) -> Int {
+  json.parse(api.get("/levels?playable=true").body).at("levels").items().count()
+}
+
+// An author keeps revising a level for as long as the lead is publishing.
+fn save_during_publishing(api: web.Client, id: Str) {
+  _ = tasks.map_index(2, i => {
+    if i == 0 {
+      check(status_of(api, "PUT", "/rules", proposal(1, is_slow: true)) == 200, "it's published")
+      return
+    }
+
+    var edited = level("Revised", moves: 7)
+    while json.parse(api.get("/rules").body).at("version").int() == 1 {
+      edited.solution.add("U")
+      check(status_of(api, "PUT", "/levels/{id}", edited) == 200, "each revision is saved")
+      _ = tasks.sleep(100ms)
+    }
+  })
+
+  check(count_playable(api) == 1, "the level is still playable")
+}
+
+// The rules change while a new level and a revised one are being played under the old ones.
+fn publish_during_saves(api: web.Client, id: Str) {
+  var unwinnable = proposal(2, is_slow: true)
+  unwinnable.ruleset.win = [Goal { tile: "@", at_most: 0 }]
+  statuses = tasks.map_index(3, i => match i {
+    0 => status_of(api, "POST", "/levels", level("New", moves: 7))
+    1 => status_of(api, "PUT", "/levels/{id}", level("Revised", moves: 7))
+    else => {
+      _ = tasks.sleep(300ms)
+      status_of(api, "PUT", "/rules", unwinnable)
+    }
+  })
+
+  check(statuses == [201, 200, 200], "both levels and the rules are saved")
+  check(count_playable(api) == 0, "the levels are judged by the new rules")
+}
+
+fn main() {
+  var server = start()
+  api = workshop.log_in()
+  _ = send(api, "PUT", "/rules", proposal(0, is_slow: false))
+  id = send(api, "POST", "/levels", level("First", moves: 7)).at("id").text()
+  save_during_publishing(api, id)
+
+  // The next change of rules has to be quick, so it gets only a short level to replay.
+  _ = send(api, "PUT", "/levels/{id}", level("Short", moves: 1))
+  publish_during_saves(api, id)
+  check(exec.stop(server, :term, 10s) is :exited(0), "the server stops cleanly")
+}
