@@ -12,6 +12,7 @@ import server/saved_state
 import ./access { Role }
 import ./accounts
 import ./levels
+import ./replay
 import ./report
 import ./rule_changes
 import ./state { database }
@@ -28,6 +29,10 @@ claim never uses views.VerdictView.new except [
 
 // No route can replace the rules without the check that its lead has seen the current ones.
 claim never uses state.State.publish except [rule_changes.adopt]
+
+// A replay may take many seconds, so no request does one in a change to the store. That would hold
+// up every other writer, and be stopped for its CPU time.
+claim before replay.play inside saved_state.Database.read, upgrade.replay_if_new_build { true }
 
 // Nothing is served while the verdicts may be another build's.
 claim before http.serve { upgrade.replay_if_new_build returned _ }
