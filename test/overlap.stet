@@ -5,22 +5,27 @@ import json
 import tasks
 import web
 import ./slow_game { level, proposal }
-import ./workshop { check, Goal, send, start, status_of }
+import ./workshop { check, Goal, send, start, status_of, Submission }
 
 fn count_playable(api: web.Client) -> Int {
   json.parse(api.get("/levels?playable=true").body).at("levels").items().count()
 }
 
+// Leaves a level that takes no time to replay, so that the next change of rules is quick.
+fn shrink(api: web.Client, id: Str) {
+  _ = send(api, "PUT", "/levels/{id}", Submission { title: "Tiny", grid: ["@G"], solution: "R" })
+}
+
 // An author keeps revising a level for as long as the lead is publishing.
-fn save_during_publishing(api: web.Client, id: Str) {
+fn save_during_publishing(api: web.Client, id: Str, moves: Int) {
   _ = tasks.map_index(2, i => {
     if i == 0 {
-      check(status_of(api, "PUT", "/rules", proposal(1, is_slow: true)) == 200, "it's published")
+      check(status_of(api, "PUT", "/rules", proposal(2, is_slow: true)) == 200, "it's published")
       return
     }
 
-    var edited = level("Revised", moves: 7)
-    while json.parse(api.get("/rules").body).at("version").int() == 1 {
+    var edited = level("Revised", moves)
+    while json.parse(api.get("/rules").body).at("version").int() == 2 {
       edited.solution.add("U")
       check(status_of(api, "PUT", "/levels/{id}", edited) == 200, "each revision is saved")
       _ = tasks.sleep(100ms)
@@ -31,12 +36,12 @@ fn save_during_publishing(api: web.Client, id: Str) {
 }
 
 // The rules change while a new level and a revised one are being played under the old ones.
-fn publish_during_saves(api: web.Client, id: Str) {
-  var unwinnable = proposal(2, is_slow: true)
+fn publish_during_saves(api: web.Client, id: Str, moves: Int) {
+  var unwinnable = proposal(3, is_slow: true)
   unwinnable.ruleset.win = [Goal { tile: "@", at_most: 0 }]
   statuses = tasks.map_index(3, i => match i {
-    0 => status_of(api, "POST", "/levels", level("New", moves: 7))
-    1 => status_of(api, "PUT", "/levels/{id}", level("Revised", moves: 7))
+    0 => status_of(api, "POST", "/levels", level("New", moves))
+    1 => status_of(api, "PUT", "/levels/{id}", level("Revised", moves))
     else => {
       _ = tasks.sleep(300ms)
       status_of(api, "PUT", "/rules", unwinnable)
@@ -50,12 +55,19 @@ fn publish_during_saves(api: web.Client, id: Str) {
 fn main() {
   var server = start()
   api = workshop.log_in()
-  _ = send(api, "PUT", "/rules", proposal(0, is_slow: false))
-  id = send(api, "POST", "/levels", level("First", moves: 7)).at("id").text()
-  save_during_publishing(api, id)
+  _ = send(api, "PUT", "/rules", proposal(0, is_slow: true))
 
-  // The next change of rules has to be quick, so it gets only a short level to replay.
-  _ = send(api, "PUT", "/levels/{id}", level("Short", moves: 1))
-  publish_during_saves(api, id)
+  // Builds and machines differ, so this finds how many moves take about 2 s.
+  began = Clock.monotonic()
+  id = send(api, "POST", "/levels", level("First", moves: 1)).at("id").text()
+  moves = 2 * (1_000 / (Clock.monotonic() - began).ms()) + 1
+
+  shrink(api, id)
+  _ = send(api, "PUT", "/rules", proposal(1, is_slow: false))
+  _ = send(api, "PUT", "/levels/{id}", level("First", moves))
+  save_during_publishing(api, id, moves)
+
+  shrink(api, id)
+  publish_during_saves(api, id, moves)
   check(exec.stop(server, :term, 10s) is :exited(0), "the server stops cleanly")
 }
