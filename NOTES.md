@@ -35,9 +35,11 @@
 - A report leaves a level out of `won_early` if the current rules already win it at the same move.
 - Publishing reports on the levels as they are then, which may differ from an earlier preview.
 - Earlier versions of the rules and of a level aren't kept. Of two edits to a level, the later wins.
-- Replaying one level may take 30 s, and a rule change 10 minutes. Past that the request gets a 5xx
-  and saves nothing, so a machine's speed never decides a verdict. A save that has begun is waited
-  for, however slow the disk is.
+- Saving or replaying one level may take 30 s, and a rule change 10 minutes. Past that the request
+  gets a 5xx and saves nothing, so a machine's speed never decides a verdict. A save that has begun
+  is waited for, however slow the disk is.
+- Publishing ends by replaying the levels that were saved while it ran. A level that's submitted or
+  revised then waits for it, and is played again under the new rules. Both count toward its 30 s.
 - When a different build starts, it replays every level before it listens, with no time limit. It
   corrects their verdicts with no report or new version, and doesn't start if it can't save them.
 - A lead can give roles up to lead, but only to those below them, so it takes the admin to demote a

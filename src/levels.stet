@@ -10,6 +10,7 @@ import ./paging { PageSize }
 import ./prepared { Playthrough }
 import ./replay
 import ./state { database, Level, State, Title }
+import ./turns
 import ./views { FrameView, LevelView, VerdictView }
 
 pub fn add_routes(edit router: http.Router<Text>) {
@@ -37,17 +38,30 @@ fn Submission.puzzle(self) -> Puzzle {
   Puzzle { start, solution }
 }
 
-fn Submission.play(self, request: Request) -> Playthrough {
+// Plays the level, again if the rules change meanwhile, and saves it while they can't.
+fn Submission.play_and_save(
+  self,
+  request: Request,
+  save: fn(Playthrough) -> Response fails error.Error,
+) -> Response {
   puzzle = @puzzle()
-  database.read(request, state => Playthrough(state.ruleset, puzzle))
+  loop {
+    played = database.read(request, state => Playthrough(state.ruleset, puzzle))
+    saved = turns.in_turn(() => {
+      if played.is_under(database.state().ruleset) { some(save(played)) } else { none }
+    })
+
+    if saved is some(response) { return response }
+  }
 }
 
 fn create(author: Author, request: Request, submission: Submission) -> Response {
-  played = submission.play(request)
-  database.write(request, author.caller, (state, tx) => {
-    id = tx.new_id()
-    state.save_level(id, submission.title, tx.user_id, played)
-    Created(stored_level(state, id)).respond()
+  submission.play_and_save(request, played => {
+    database.write(request, author.caller, (state, tx) => {
+      id = tx.new_id()
+      state.save_level(id, submission.title, tx.user_id, played)
+      Created(stored_level(state, id)).respond()
+    })
   })
 }
 
@@ -120,11 +134,12 @@ fn level_to_change(state: State, tx: Tx, id: Str) -> Level {
 }
 
 fn revise(author: Author, request: Request, id: Str, submission: Submission) -> Response {
-  played = submission.play(request)
-  database.write(request, author.caller, (state, tx) => {
-    earlier = level_to_change(state, tx, id)
-    state.save_level(id, submission.title, earlier.author, played)
-    http.json_of(200, stored_level(state, id))
+  submission.play_and_save(request, played => {
+    database.write(request, author.caller, (state, tx) => {
+      earlier = level_to_change(state, tx, id)
+      state.save_level(id, submission.title, earlier.author, played)
+      http.json_of(200, stored_level(state, id))
+    })
   })
 }
 

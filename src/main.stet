@@ -16,6 +16,7 @@ import ./replay
 import ./report
 import ./rule_changes
 import ./state { database }
+import ./turns { Turns }
 import ./upgrade
 import ./views
 
@@ -60,7 +61,7 @@ fn main() {
 
   // Check the settings first, since opening the data may upgrade it, and that can't be undone.
   http_config.validate(host)
-  with saved_state.Store = database.open() {
+  with saved_state.Store = database.open(), Turns = turns.new() {
     upgrade.replay_if_new_build()
     members.add_admin_from_env("ADMIN_NAME", "ADMIN_PASSWORD", database, Role.admin.rank)
     cores.each(config.core_count(port), _ => {

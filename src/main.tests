@@ -453,6 +453,24 @@ test "levels that are saved while the rules change are judged by the new rules" 
   })
 }
 
+// This runs many times, with the server's tasks in a different order each time.
+test "a proposal for the version that's being published is judged against that version"
+    with scenarios {
+  with_server(() => {
+    (lee, ann) = open_studio()
+    push = submit(ann, "Push", "@C. #G#", "RD")
+    bodies = [proposal(2, mine_json), proposal(1, heavy_crates())]
+    replies = simulate(only: [], () => tasks.map_index(2, i => lee.put("/rules", bodies[i])))
+
+    expect replies[1].text_at("report.broken.0.id") == push
+    if replies[0].status() == 409 {
+      expect not is_playable(ann, push)
+    } else {
+      expect replies[0].text_at("report.fixed.0.id") == push and is_playable(ann, push)
+    }
+  })
+}
+
 test "a publishing that's sent again with its idempotency key gets the first reply" with scenarios {
   with_server(() => {
     lee = hire("lee", "lead").with_header("idempotency-key", "k")

@@ -1,6 +1,6 @@
 // Replays that are done before a change to the store begins, since other writers wait for a change.
-// The rules or a level may be edited in between. So each result is kept with all that it came from,
-// and is worked out again if any of that is different when it's used.
+// Each result is kept with all that it came from, and can't be used once any of that has changed.
+// turns.stet is how a route keeps that from happening.
 import ./board { Puzzle }
 import ./impact { assess, Impact }
 import ./replay { judge, Verdict }
@@ -14,10 +14,13 @@ pub fn Playthrough.new(ruleset: Ruleset, puzzle: Puzzle) -> Playthrough {
   Playthrough { ruleset, puzzle, verdict: judge(ruleset, puzzle) }
 }
 
+pub fn Playthrough.is_under(self, current: Ruleset) -> Bool { current == @ruleset }
+
 pub fn Playthrough.verdict_under(self, current: Ruleset) -> Verdict {
+  require @is_under(current)
   claim result == judge(current, @puzzle)
 
-  if current == @ruleset { @verdict } else { judge(current, @puzzle) }
+  @verdict
 }
 
 data Assessed { puzzle: Puzzle, impact: Impact }
@@ -30,18 +33,21 @@ pub fn Trial.new(current: Ruleset, proposed: Ruleset) -> Trial {
   Trial { current, proposed, by_id: Map() }
 }
 
+pub fn Trial.is_under(self, current: Ruleset) -> Bool { current == @current }
+
+pub fn Trial.has(self, id: Str, puzzle: Puzzle) -> Bool {
+  @by_id.get(id) is some(done) and done.puzzle == puzzle
+}
+
 // Replays the level, unless the trial already has it as it is now.
 pub fn Trial.add(edit self, id: Str, puzzle: Puzzle) {
-  if @by_id.get(id) is some(done) and done.puzzle == puzzle { return }
+  if @has(id, puzzle) { return }
   @by_id[id] = Assessed { puzzle, impact: assess(@current, @proposed, puzzle) }
 }
 
 pub fn Trial.impact(self, current: Ruleset, id: Str, puzzle: Puzzle) -> Impact {
+  require @is_under(current) and @has(id, puzzle)
   claim result == assess(current, @proposed, puzzle)
 
-  if @by_id.get(id) is some(done) and done.puzzle == puzzle and current == @current {
-    return done.impact
-  }
-
-  assess(current, @proposed, puzzle)
+  (@by_id.get(id) else panic("the trial has this level")).impact
 }

@@ -1,17 +1,19 @@
 import ./samples { mine, puzzle }
 
-test "a playthrough is done again if the rules have changed" {
+test "a playthrough is only good for the rules that it was played under" {
   playthrough = Playthrough(mine(), puzzle("@G", "R"))
   expect playthrough.verdict_under(mine()).is_playable()
-  expect playthrough.verdict_under(Ruleset.empty()).status is :unknown_tile
+  expect not playthrough.is_under(Ruleset.empty())
 }
 
-test "a trial is done again for a level or for rules that it didn't see" {
+test "a trial is only good for the levels and the rules that it saw" {
   (winning, losing) = (puzzle("@G", "R"), puzzle("@G", "L"))
   var trial = Trial(Ruleset.empty(), mine())
   trial.add("old", winning)
   expect trial.impact(Ruleset.empty(), "old", winning).fixes()
-  expect trial.impact(Ruleset.empty(), "new", winning).fixes()
+  expect not trial.has("new", winning) and not trial.has("old", losing)
+  expect not trial.is_under(mine())
+
+  trial.add("old", losing)
   expect not trial.impact(Ruleset.empty(), "old", losing).fixes()
-  expect not trial.impact(mine(), "old", winning).fixes()
 }

@@ -9,6 +9,7 @@ import ./prepared { Trial }
 import ./report { Report }
 import ./ruleset { Ruleset }
 import ./state { database, State }
+import ./turns
 
 pub fn add_routes(edit router: http.Router<Text>) {
   router.read("GET /rules", show)
@@ -77,12 +78,16 @@ fn publish(lead: Lead, request: Request, proposal: Proposal) -> Response {
     proposal.catch_up(state, Trial(state.ruleset, proposal.ruleset))
   })
 
-  // Authors may have saved many levels meanwhile. Catching up leaves few for the write to replay.
-  trial = database.read(request, state => proposal.catch_up(state, first_pass.value))
+  turns.in_turn(() => {
+    // Authors may have saved levels meanwhile. They now wait, or this might never catch up.
+    trial = database.read(request, state => proposal.catch_up(state, first_pass.value))
 
-  // Only the write refuses another version, so that a retry with the same idempotency key gets its
-  // first reply.
-  database.write(request, lead, (state, _) => http.json_of(200, adopt(edit state, proposal, trial)))
+    // Only the write refuses another version, so that a retry with the same idempotency key gets
+    // its first reply.
+    database.write(request, lead, (state, _) => {
+      http.json_of(200, adopt(edit state, proposal, trial))
+    })
+  })
 }
 
 // Adds the levels that the trial hasn't seen, if the proposal can go ahead.

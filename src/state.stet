@@ -53,10 +53,11 @@ pub fn State.try_rules(self, proposed: Ruleset) -> Trial {
   @complete(Trial(@ruleset, proposed))
 }
 
-// Adds the levels that the trial hasn't seen.
+// Adds the levels that the trial hasn't seen, or starts it again if the rules have changed.
 pub fn State.complete(self, take trial: Trial) -> Trial {
   claim result.proposed == (old trial).proposed
 
+  if not trial.is_under(@ruleset) { trial = Trial(@ruleset, copy trial.proposed) }
   for row in @levels.all() { trial.add(row.key(), row.value().puzzle) }
 
   trial
