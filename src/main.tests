@@ -6,8 +6,8 @@ import server/access_test { Customer }
 import server/request_search
 import server/rules
 import server/scenarios {
-  Reply, TestClient, anonymous, as_user, checkpoint, kill, power_loss, send_sigterm, start,
-  start_build, stored_rows,
+  Reply, TestClient, anonymous, as_user, checkpoint, kill, power_loss, send_sigterm, set_disk_fault,
+  start, start_build, stored_rows,
 }
 import server/two_worlds
 import ./ruleset { Orientation, Trigger }
@@ -152,8 +152,10 @@ test "a lead publishes rules, and authors read them" with scenarios {
 
 test "rules with a mistake are refused, and the reply names the field" with scenarios {
   with_server(() => {
-    reply = hire("lee", "lead").put("/rules", proposal(0, mine_json.replace("@C.", "@X.")))
-    expect reply.status() == 400 and reply.text_at("field") == "ruleset.rules[1].before"
+    (lee, body) = (hire("lee", "lead"), proposal(0, mine_json.replace("@C.", "@X.")))
+    for reply in [lee.post("/rules/preview", body), lee.put("/rules", body)] {
+      expect reply.status() == 400 and reply.text_at("field") == "ruleset.rules[1].before"
+    }
   })
 }
 
@@ -347,6 +349,33 @@ test "levels are listed in pages, and by whether they're playable" with scenario
   })
 }
 
+test "a list's pages have each level that it asks for, once" (wins: [Bool; 9]) with scenarios {
+  with_server(() => {
+    (_, ann) = open_studio()
+    ids = wins.map(is_won => submit(ann, "Level", "@G", if is_won { "R" } else { "L" }))
+    for filter in ["", "true", "false"] {
+      var wanted = List<Text>()
+      for i, id in ids {
+        if filter == "" or filter == "{wins[i]}" { wanted.push(id) }
+      }
+
+      for limit in 1..=4 {
+        expect listed_ids(ann, "limit={limit}&playable={filter}") == wanted
+      }
+    }
+  })
+}
+
+fn listed_ids(client: TestClient, query: Str) -> List<Text> {
+  var ids = List<Text>(), from = ""
+  loop {
+    page = client.get("/levels?{query}&from={from}")
+    for i in 0..page.int_at("levels.size") { ids.push(page.text_at("levels.{i}.id")) }
+    if page.json_at("next") == "null" { return ids }
+    from = page.text_at("next")
+  }
+}
+
 test "a replay shows each board, and is the same after a restart" with scenarios {
   with_server(() => {
     (_, ann) = open_studio()
@@ -477,6 +506,20 @@ test "a publishing that's sent again with its idempotency key gets the first rep
     for _ in 0..2 {
       expect lee.put("/rules", proposal(0, mine_json)).int_at("version") == 1
     }
+  })
+}
+
+test "a save that has begun outlasts its time limit, and one that's waiting for it saves nothing"
+    with scenarios {
+  with_server(() => {
+    (_, ann) = open_studio()
+    patient = ann.with_timeout(10m)
+    set_disk_fault(:slow(40s))
+    statuses = tasks.map_index(2, _ => patient.post("/levels", level("Walk", "@G", "R")).status())
+    set_disk_fault(:ok)
+
+    expect statuses.sorted() == [201, 503] and ann.get("/levels").int_at("levels.size") == 1
+    expect is_playable(ann, submit(ann, "Later", "@G", "R"))
   })
 }
 
