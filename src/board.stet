@@ -15,9 +15,9 @@ pub type Side = Int where 1 <= it <= max_side
 pub data Board { width: Side, height: Side, cells: List<u8> } where cells.size == width * height
 
 spec fn is_grid(rows: [Text]) -> Bool {
-  1 <= rows.size <= 32
-    and 1 <= rows[0].size <= 32
-    and every row in rows { row.size == rows[0].size and row.bytes.all(is_symbol) }
+  1 <= rows.size <= 32 and 1 <= rows[0].size <= 32 and every row in rows {
+    row.size == rows[0].size and row.bytes.all(byte => byte is '!'..='>' | '@'..='~')
+  }
 }
 
 // Returns none unless the rows make a rectangle of symbols that's within the size limit.

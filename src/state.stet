@@ -39,13 +39,26 @@ pub proof fn new_state_is_up_to_date() { claim State {}.is_up_to_date() }
 // Adds a level, or replaces the one with this id.
 pub fn State.save_level(edit self, id: Str, title: Title, author: Str, played: Playthrough) {
   claim if (old self).is_up_to_date() { @is_up_to_date() }
-  claim @levels.row(id) is some(saved) and saved.puzzle == played.puzzle
+  claim @levels.row(id) is some(saved)
+    and saved == Level { title, author, puzzle: played.puzzle, verdict: saved.verdict }
+  claim @has_other_levels_of(old self, id)
 
   level = Level { title, author, puzzle: played.puzzle, verdict: played.verdict_under(@ruleset) }
   @levels.put(id, level)
 }
 
-pub fn State.remove_level(edit self, id: Str) { @levels.remove(id) }
+pub fn State.remove_level(edit self, id: Str) {
+  claim @levels.row(id) is none and @has_other_levels_of(old self, id)
+
+  @levels.remove(id)
+}
+
+// Every level but this one is just as it was in `earlier`.
+pub spec fn State.has_other_levels_of(self, earlier: State, id: Str) -> Bool {
+  every other: Text {
+    other == id or @levels.row(other) == earlier.levels.row(other)
+  }
+}
 
 pub fn State.try_rules(self, proposed: Ruleset) -> Trial {
   claim result.proposed == proposed
