@@ -9,6 +9,15 @@
 - **Does "behaves differently" look inside a chain reaction?** Here it doesn't. It compares the board
   and the status that each move ends with, so another route to the same board is no difference.
 - **Is there one game or several?** Here one server has one set of rules, for one studio.
+- **Should a level's total work have a limit?** Here only each chain reaction has one. Once the stored
+  levels take over 10 minutes to replay, no rule change goes through until some are deleted, not even
+  one to quicker rules, and a new build takes that long to start. About 25 of the slowest levels that
+  can be saved are enough. A limit on steps for a whole solution would refuse some that work today.
+- **Should reports be kept?** Here none is. A lead who loses the reply to a publishing can repeat its
+  idempotency key, but a reply of over 1 MiB (about 400 large levels) is then 409 `already_done`.
+  Verdicts that a new build corrects get no report at all.
+- **May anyone join?** Here they may, under any free name, even one that looks just like a colleague's.
+  So a lead should give a role by the id that the colleague tells them. Invitations would avoid that.
 
 ## Rules that must always hold
 1. A level is marked playable only if its stored solution wins under the current rules, as the

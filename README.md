@@ -98,7 +98,8 @@ A new build's first start took 50 s with a workshop of that size.
 **Playing**
 - A step gives the same board as src/plain_rewrite.stet, which tries each rule at each tile. It
   never resizes the board, or leaves a tile that wasn't there and that no rule writes. That the
-  plain version does what this page says is for a reader to judge, and is tested.
+  plain version does what this page says is for a reader to judge, and is tested. So is the table
+  that both use, of which way each of the four letters moves.
 - A replay always ends and never panics. In one build, each of its boards depends only on the rules,
   the grid and the moves up to it.
 - A chain reaction stops at its first repeated board or at the step limit, and otherwise runs until
@@ -118,6 +119,7 @@ A new build's first start took 50 s with a workshop of that size.
 - A level in a reply is the stored one, with its stored verdict, so `playable` there means that its
   solution wins. A filtered list has no level of the other kind, and a replay shows the game's
   boards. That a list's pages leave out no level is only tested.
+- Saving or deleting a level changes no other level.
 
 **Changing the rules**
 - Each of a report's four lists has exactly the levels that belong in it, once each. Every entry has
@@ -126,10 +128,12 @@ A new build's first start took 50 s with a workshop of that size.
 - Publishing goes ahead just when the proposal's `version` is the current one, and no other route
   can publish. Every change of rules gets the next version, so rules that a lead hasn't seen are
   never overwritten. It puts in the proposed rules, and changes only the verdicts of the levels.
+- A preview or a publishing only sets out to replay the levels if its `version` is the current one.
+- No request replays a level while it's writing to the store, where it would hold up logins.
 
 The proofs stop at the values that a handler is given and replies with. They take the word of Stet's
 libraries for HTTP, JSON and the store. A request that repeats an idempotency key gets its first
-reply, whose verdicts may since have changed.
+reply if that was within 1 MiB, and its verdicts may since have changed.
 
 ### Only tested
 - Steps, replays and reports against a second, separate model, on random games. The steps include
@@ -137,7 +141,9 @@ reply, whose verdicts may since have changed.
 - That each route passes its request to the proved code and sends the answer. Reading and writing
   JSON, and validating rulesets.
 - Who may call each route, and that no reply to an outsider depends on the rules or the levels.
-- Simultaneous writers, and crashes and disk faults while publishing or while a new build starts.
+- Simultaneous writers, even of slow levels, and crashes and disk faults while publishing or while a
+  new build starts.
+- That the largest rulesets, levels and reports fit the server's limits.
 - That a request that passes its time limit saves nothing. test/time_limit.stet does that for a
   level. The script for a rule change takes 10 minutes, so it's run by hand:
 
@@ -149,3 +155,6 @@ reply, whose verdicts may since have changed.
 - Only a lead changes the rules.
 - Only its author or a lead changes a level, except that the server may correct a verdict.
 - There are at most 5,000 levels.
+- The replays that a save uses were of the rules and levels as they are now. If they weren't, the
+  request would get 500 and save nothing, even with the current `version`. That taking turns
+  (src/turns.stet) always prevents this is only tested.

@@ -1,6 +1,6 @@
 // What one step of rewriting does, written as plainly as README.md says it. The server never runs
 // this. It runs rewrite.stet, which is proved to give the same boards, so change this file first.
-// The two share no code, so that one slip can't change both.
+// The two share only their types and the table of directions, so few slips could change both.
 import ./board { Board, Direction }
 import ./ruleset { Rule, Trigger }
 
