@@ -1,23 +1,7 @@
 # Notes
 
 ## Open questions about the spec
-- **Is a level that is won early still playable?** Here it is: its solution wins, and the moves left
-  over are ignored. It is flagged `won_early`. A level that is won before its first move isn't
-  playable, since its solution wins nothing.
-- **May a rule change be published if it breaks levels?** Here it may. Those levels stop being
-  playable in the same save, and the reply lists them.
-- **Does "behaves differently" look inside a chain reaction?** Here it doesn't. It compares the board
-  and the status that each move ends with, so another route to the same board is no difference.
-- **Is there one game or several?** Here one server has one set of rules, for one studio.
-- **Should a level's total work have a limit?** Here only each chain reaction has one. Once the stored
-  levels take over 10 minutes to replay, no rule change goes through until some are deleted, not even
-  one to quicker rules, and a new build takes that long to start. About 25 of the slowest levels that
-  can be saved are enough. A limit on steps for a whole solution would refuse some that work today.
-- **Should reports be kept?** Here none is. A lead who loses the reply to a publishing can repeat its
-  idempotency key, but a reply of over 1 MiB (about 400 large levels) is then 409 `already_done`.
-  Verdicts that a new build corrects get no report at all.
-- **May anyone join?** Here they may, under any free name, even one that looks just like a colleague's.
-  So a lead should give a role by the id that the colleague tells them. Invitations would avoid that.
+None.
 
 ## Rules that must always hold
 1. A level is marked playable only if its stored solution wins under the current rules, as the
@@ -32,8 +16,26 @@
    rules that its lead hasn't seen.
 6. Only a lead changes the rules, only its author or a lead changes a level, and nobody outside the
    studio sees either.
+7. A search never misleads. Its solution wins, and none is shorter. It says `unsolvable` only if no
+   string of up to 1,000 moves wins, and when it gives up, none of `searched_moves` or fewer wins.
+   The same rules, grid and limit always give the same result.
+8. A repair changes only one level's solution and verdict. It never replaces a winning solution, or
+   undoes anyone's edit.
+9. Solving and previewing save nothing.
 
 ## Other rules
+- One server has one set of rules, for one studio.
+- Anyone may join, under any free name, even one that looks just like a colleague's.
+- A level that is won early is still playable, and the moves left over are ignored. It is flagged
+  `won_early`. A level that is won before its first move isn't playable.
+- A rule change may be published even if it breaks levels. They stop being playable in the same
+  save, and the reply lists them.
+- "Behaves differently" compares the board and the status that each move ends with, so another route
+  through a chain reaction to the same board is no difference.
+- Only each chain reaction has a limit on its work, and a whole level has none. Once the stored
+  levels take over 10 minutes to replay, no rule change goes through until some are deleted.
+- No report is kept. A lead who loses the reply to a publishing can repeat its idempotency key, but
+  a reply of over 1 MiB (about 400 large levels) is then 409 `already_done`.
 - A level whose solution doesn't win, or whose grid has an unknown tile, is still stored, as not
   playable. A later rule change may fix it.
 - A tile is known by its symbol, and its name is only a label. Giving it another symbol breaks the
@@ -44,11 +46,18 @@
 - A report leaves a level out of `won_early` if the current rules already win it at the same move.
 - Publishing reports on the levels as they are then, which may differ from an earlier preview.
 - Earlier versions of the rules and of a level aren't kept. Of two edits to a level, the later wins.
-- Saving or replaying one level may take 30 s, and a rule change 10 minutes. Past that the request
-  gets a 5xx and saves nothing, so a machine's speed never decides a verdict. A save that has begun
-  is waited for, however slow the disk is.
+- Saving, replaying, solving or repairing one level may take 30 s, and a preview or a publishing 10
+  minutes. Past that the request gets a 5xx and saves nothing, so a machine's speed never decides a
+  verdict or a search's result. A save that has begun is waited for, however slow the disk is.
+- A search doesn't hold up other people's saves or logins.
+- A repair gets 409 `changed` whatever its search found, if the level is no longer as it was, even
+  in its title, or if any rules were published, even the same ones. An edit that leaves the level
+  just as it was is no change.
+- A bad `board_limit` on a preview gets 400 even without `search=true`. Publishing ignores both.
+- A level that's in both `broken` and `won_early` has its `search` only in `broken`.
 - Publishing ends by replaying the levels that were saved while it ran. A level that's submitted or
   revised then waits for it, and is played again under the new rules. Both count toward its 30 s.
+  A repair waits too, and then gets 409 `changed`.
 - When a different build starts, it replays every level before it listens, with no time limit. It
   corrects their verdicts with no report or new version, and doesn't start if it can't save them.
 - A lead can give roles up to lead, but only to those below them, so it takes the admin to demote a

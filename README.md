@@ -64,6 +64,9 @@ status, `moves_played`, `playable` and `won_early`.
 Anyone may join, as an `outsider` who sees nothing until a lead gives them a role. The roles above
 that are `author`, `lead` and `admin`, and each includes those before it.
 
+**Leads: give a role by the id that your colleague tells you,** and not by a name in the list of
+members. A stranger can join under a name that looks just like theirs.
+
 | Route | Who | What |
 |-|-|-|
 | `POST /join`, `POST /login` | anyone | Takes `{name, password}`, and returns a bearer `token` |
