@@ -4,6 +4,7 @@ import random
 import ./board { Board, Direction, is_symbol, Puzzle }
 import ./replay { Frame, Status }
 import ./ruleset { Goal, Orientation, Rule, Ruleset, Tile, Trigger }
+import ./solver { Finding, Runaway }
 
 const headings = [("up", 0, -1), ("down", 0, 1), ("left", -1, 0), ("right", 1, 0)]
 
@@ -97,6 +98,48 @@ pub fn first_difference(before: [Frame], after: [Frame]) -> Int? {
     (old_frame, new_frame) = (before.get(move), after.get(move))
     if old_frame?.board != new_frame?.board or old_frame?.status != new_frame?.status {
       return move
+    }
+  }
+
+  none
+}
+
+// Plays every string, even those that reach the same board. That's four times the work for each
+// length, so it returns none if strings of up to `longest` moves don't settle the matter.
+pub fn search(ruleset: Ruleset, start: Board, limit: Int, longest: Int) -> Finding? {
+  opening = play(ruleset, Puzzle { start, solution: [] })[0]
+  if opening.status is :won { return Finding { outcome: :already_won } }
+  if opening.status is :unknown_tile { return Finding { outcome: :unknown_tile } }
+
+  var in_play: List<(List<Direction>, Board)> = [([], start)], boards = Set.of([start])
+  var wins = List<List<Direction>>(), runaways = List<Runaway>()
+  for length in 1..=longest {
+    if boards.size > limit {
+      return Finding { outcome: :gave_up(length - 1), runaway: runaways.first() }
+    }
+
+    known = boards.size
+    for (shorter, board) in replace(edit in_play, []) {
+      for move in [Direction.up, Direction.down, Direction.left, Direction.right] {
+        (moves, frame) = (shorter + [move], make_move(ruleset, board, move))
+        match frame.status {
+          :won => wins.push(moves)
+          :not_won => {
+            boards.add(frame.board)
+            in_play.push((moves, frame.board))
+          }
+          else => runaways.push(Runaway { moves, status: frame.status })
+        }
+      }
+    }
+
+    if wins.first() is some(first) {
+      return Finding { outcome: :solved(first), runaway: runaways.first() }
+    }
+
+    // If a length reaches no new board, no greater one can.
+    if boards.size == known {
+      return Finding { outcome: :unsolvable, runaway: runaways.first() }
     }
   }
 

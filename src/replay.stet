@@ -43,7 +43,7 @@ spec fn reports_chain(status: Status, ruleset: Ruleset, board: Board, move: Dire
     and (status is :step_limit) == chain.overruns(ruleset, moved, move)
 }
 
-fn first_frame(ruleset: Ruleset, start: Board) -> Frame {
+pub fn first_frame(ruleset: Ruleset, start: Board) -> Frame {
   claim result.board == start and result.chain_steps == 0
   claim result.status
     == if has_unknown_tile(ruleset, start) {
@@ -59,7 +59,7 @@ fn first_frame(ruleset: Ruleset, start: Board) -> Frame {
   Frame { board: start, status, chain_steps: 0 }
 }
 
-fn next_frame(ruleset: Ruleset, board: Board, move: Direction) -> Frame {
+pub fn next_frame(ruleset: Ruleset, board: Board, move: Direction) -> Frame {
   claim result.board
     == chain.after(ruleset, step(ruleset.rules, :move, board, move), move, result.chain_steps)
 
