@@ -24,12 +24,16 @@ pub fn add_routes(edit router: http.Router<Text>) {
 
 data Submission is Json { title: Title, grid: List<Text>, solution: Text }
 
-fn Submission.puzzle(self) -> Puzzle {
-  start = error.check_field(
+pub fn check_grid(rows: [Text]) -> Board {
+  error.check_field(
     "grid",
-    Board.parse(@grid),
+    Board.parse(rows),
     "must be 1 to 32 equally long rows of 1 to 32 visible ASCII characters other than ?",
   )
+}
+
+fn Submission.puzzle(self) -> Puzzle {
+  start = check_grid(@grid)
   solution = error.check_field(
     "solution",
     board.parse_moves(@solution),

@@ -15,6 +15,7 @@ import ./levels
 import ./replay
 import ./report
 import ./rule_changes
+import ./solving
 import ./state { database }
 import ./turns { Turns }
 import ./upgrade
@@ -42,6 +43,7 @@ fn add_routes(edit router: http.Router<Text>) {
   accounts.add_routes(edit router)
   rule_changes.add_routes(edit router)
   levels.add_routes(edit router)
+  solving.add_routes(edit router)
   router.health("/healthz", () => true)
 }
 

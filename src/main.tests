@@ -568,6 +568,111 @@ test "only a lead previews or publishes a rule, of any trigger and direction" wi
   })
 }
 
+// The rules of README.md's example, in which it's the crates that fall.
+fn example_rules() -> Text {
+  mine_json.replace(`"o.", "after": ".o"`, `"C.", "after": ".C"`)
+}
+
+data Example { lee: TestClient, ann: TestClient, pit: Text, detour: Text, wall: Text }
+
+// Publishes those rules as version 1, and has Ann store three playable levels.
+fn open_example() -> Example {
+  (lee, ann) = (hire("lee", "lead"), hire("ann", "author"))
+  expect lee.put("/rules", proposal(0, example_rules())).status() == 200
+  pit = submit(ann, "Pit", "@.C.G ###.#", "RRRR")
+  detour = submit(ann, "Detour", "@C. .G.", "RD")
+  wall = submit(ann, "Wall", "@#.G ....", "DRRRU")
+  expect ann.get("/levels?playable=true").int_at("levels.size") == 3
+  Example { lee, ann, pit, detour, wall }
+}
+
+fn solve(client: TestClient, grid: Str, query: Str = "") -> Reply {
+  rows: List<Text> = grid.words().map(row => copy row)
+  client.post("/solve?{query}", json.object().put("grid", rows).finish())
+}
+
+test "solving a level gives its shortest solution, and saves nothing" with scenarios {
+  with_server(() => {
+    Example { ann, wall, .. } = open_example()
+    saved = stored_rows()
+    for reply in [ann.get("/levels/{wall}/solve"), solve(ann, "@#.G ....")] {
+      expect reply.body == `{"rules_version":1,"search":{"outcome":"solved","solution":"DRRUR"}}`
+    }
+
+    expect ann.get("/levels/{wall}/solve?board_limit=5").json_at("search")
+      == `{"outcome":"gave_up","searched_moves":4}`
+    expect stored_rows() == saved and ann.get("/levels/{wall}").text_at("solution") == "DRRRU"
+  })
+}
+
+test "a search's result has only the fields that apply" with scenarios {
+  with_server(() => {
+    ann = open_example().ann
+    for (grid, query, search) in [
+      ("@. .G", "board_limit=1", `{"outcome":"gave_up","searched_moves":1}`),
+      ("@. .G", "board_limit=2", `{"outcome":"gave_up","searched_moves":1}`),
+      ("@. .G", "board_limit=3", `{"outcome":"solved","solution":"DR"}`),
+      ("@. .G", "board_limit=200000", `{"outcome":"solved","solution":"DR"}`),
+      ("@.#G", "board_limit=1", `{"outcome":"gave_up","searched_moves":1}`),
+      ("@.#G", "board_limit=2", `{"outcome":"unsolvable"}`),
+      ("@.", "", `{"outcome":"already_won"}`),
+      ("@XG", "", `{"outcome":"unknown_tile"}`),
+    ] {
+      expect solve(ann, grid, query).json_at("search") == search
+    }
+  })
+}
+
+test "a search reports its first runaway chain reaction" with scenarios {
+  with_server(() => {
+    Example { lee, ann, .. } = open_example()
+    tiles =
+      `{"name": "S", "symbol": "S"}, {"name": "A", "symbol": "A"}, {"name": "B", "symbol": "B"},`
+    rules = `{"name": "press", "on": "move", "before": "@S", "after": "@A"},`
+      + `{"name": "on", "on": "chain", "direction": "right", "before": "A", "after": "B"},`
+      + `{"name": "off", "on": "chain", "direction": "right", "before": "B", "after": "A"},`
+    blinking = example_rules()
+      .replace(`"tiles": [`, `"tiles": [` + tiles)
+      .replace(`"rules": [`, `"rules": [` + rules)
+    expect lee.put("/rules", proposal(1, blinking)).status() == 200
+
+    runaway = `"runaway":{"moves":"R","status":"repeated_board"}}`
+    expect solve(ann, "G@S").json_at("search") == `{"outcome":"solved","solution":"L",` + runaway
+    expect solve(ann, "@S#G").json_at("search") == `{"outcome":"unsolvable",` + runaway
+    expect solve(ann, "@S#G").int_at("rules_version") == 2
+  })
+}
+
+const bad_limits: [Str] = [
+  "board_limit=0", "board_limit=200001", "board_limit=many", "board_limit=1.5", "board_limit=",
+]
+
+test "solving refuses bad input, and anyone who isn't an author" with scenarios {
+  with_server(() => {
+    Example { ann, wall, .. } = open_example()
+    for query in bad_limits {
+      expect solve(ann, "@G", query).status() == 400
+      expect ann.get("/levels/{wall}/solve?{query}").status() == 400
+    }
+
+    ragged = solve(ann, "@. G")
+    expect ragged.status() == 400 and ragged.text_at("field") == "grid"
+    expect ann.get("/levels/nothing/solve").status() == 404
+
+    for (client, status) in [
+      (hire("bo", "author"), 200),
+      (sign_up("eve"), 403),
+      (anonymous(), 401),
+    ] {
+      expect solve(client, "@G").status() == status
+      expect client.get("/levels/{wall}/solve").status() == status
+      if status != 200 {
+        expect client.get("/levels/nothing/solve").status() == status
+      }
+    }
+  })
+}
+
 // The next two tests find each route by themselves, starting from these people and requests.
 fn set_up_team(name: Str) -> Customer {
   admin = hire("{name}-admin", "admin")
@@ -586,6 +691,7 @@ fn set_up_team(name: Str) -> Customer {
 
   id = submit(author, "{name}'s level", "@G", "R")
   expect author.put("/levels/{id}", level("{name}'s level", "@.G", "RR")).status() == 200
+  expect solve(author, "@.G", "board_limit=9").status() == 200
   Customer {
     people: [admin, lead, author],
     refused: [

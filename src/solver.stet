@@ -6,6 +6,9 @@ import ./ruleset { Ruleset }
 pub type BoardLimit = Int where 1 <= it <= 200_000
 pub const default_board_limit: BoardLimit = 50_000
 
+// The memory for a request that searches. A board and the moves to it may take over 2 KB.
+pub const max_memory = 1 << 30
+
 // `gave_up` has the greatest length that was considered.
 pub type Outcome = solved(Moves) | unsolvable | gave_up(Int) | already_won | unknown_tile
 

@@ -1,7 +1,8 @@
-// How levels and their verdicts look in replies.
+// How levels, their verdicts and searches look in replies.
 import json { Json }
 import ./board { Puzzle }
 import ./replay { Frame, Status, Verdict, wins_at }
+import ./solver { Finding }
 import ./state { Level, State }
 
 // Only this module can make one, so no route can word a verdict in its own way.
@@ -80,4 +81,28 @@ pub proof fn playable_in_a_reply_means_a_win(view: LevelView, state: State) {
   require state.is_up_to_date() and view.is_stored_in(state)
   claim state.levels.row(view.id) is some(level)
     and view.verdict.playable == any n: Int { wins_at(state.ruleset, level.puzzle, n) }
+}
+
+pub type OutcomeName = solved | unsolvable | gave_up | already_won | unknown_tile
+pub data RunawayView { moves: Text, status: Status }
+
+pub data SearchView is Json {
+  outcome: OutcomeName,
+  solution: Text? = none,
+  searched_moves: Int? = none,
+  runaway: RunawayView? = none,
+}
+
+pub fn SearchView.new(finding: Finding) -> SearchView {
+  runaway = finding.runaway.map(first => {
+    RunawayView { moves: board.format_moves(first.moves), status: first.status }
+  })
+
+  match finding.outcome {
+    :solved(moves) => SearchView { outcome: :solved, solution: board.format_moves(moves), runaway }
+    :unsolvable => SearchView { outcome: :unsolvable, runaway }
+    :gave_up(searched_moves) => SearchView { outcome: :gave_up, searched_moves, runaway }
+    :already_won => SearchView { outcome: :already_won, runaway }
+    :unknown_tile => SearchView { outcome: :unknown_tile, runaway }
+  }
 }
