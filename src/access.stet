@@ -26,7 +26,16 @@ pub type Lead = http.Staff<Text>
 
 // Whether the member who is making this change may edit or delete a level by this author.
 pub fn may_change_level(tx: Tx, author_id: Str) -> Bool {
-  tx.role >= Role.lead.rank or (tx.role >= Role.author.rank and tx.user_id == author_id)
+  is_author_or_lead(tx.user_id, tx.role, author_id)
+}
+
+// The same, ahead of a change. The caller's role may be different by the time that it's made.
+pub fn may_set_out_to_change_level(by: Author, author_id: Str) -> Bool {
+  is_author_or_lead(by.caller.id, by.caller.role, author_id)
+}
+
+fn is_author_or_lead(user_id: Str, rank: Int, author_id: Str) -> Bool {
+  rank >= Role.lead.rank or (rank >= Role.author.rank and user_id == author_id)
 }
 
 // Whether this change is made for no member, as the one at startup is.

@@ -71,7 +71,7 @@ fn create(author: Author, request: Request, submission: Submission) -> Response 
 
 fn show(_: Author, id: Str) -> LevelView { stored_level(database.state(), id) }
 
-fn stored_level(state: State, id: Str) -> LevelView {
+pub fn stored_level(state: State, id: Str) -> LevelView {
   claim succeeds == (state.levels.row(id) is not none)
   claim if succeeds { result.id == id and result.is_stored_in(state) }
 
@@ -128,7 +128,7 @@ fn stored_replay(state: State, id: Str) -> ReplayView {
   }
 }
 
-fn level_to_change(state: State, tx: Tx, id: Str) -> Level {
+pub fn level_to_change(state: State, tx: Tx, id: Str) -> Level {
   level = error.found(state.levels.get(id))
   if not access.may_change_level(tx, level.author) {
     fail error.forbidden("only its author or a lead can change a level", code: "not_yours")

@@ -34,7 +34,11 @@ claim never uses state.State.publish except [rule_changes.adopt]
 
 // A replay may take many seconds, so no request does one in a change to the store. That would hold
 // up every other writer, and be stopped for its CPU time.
-claim before replay.play inside saved_state.Database.read, upgrade.replay_if_new_build { true }
+claim before replay.play inside saved_state.Database.read,
+    http.Request.compute,
+    upgrade.replay_if_new_build {
+  true
+}
 
 // Nothing is served while the verdicts may be another build's.
 claim before http.serve { upgrade.replay_if_new_build returned _ }

@@ -533,11 +533,13 @@ test "nobody outside the studio can tell what's in it, even if they once worked 
 
     outsiders = [eve, leaver, anonymous()]
     _ = worlds.secretly(owner: lee, outsiders, () => lee.put("/rules", proposal(0, mine_json)))
-    _ = worlds.secretly(
+    finale = worlds.secretly(
       owner: lee,
       outsiders,
       () => lee.post("/levels", level("Finale", "@.G", "RR")),
     )
+
+    for outsider in outsiders { _ = repair(outsider, finale.text_at("id")) }
   })
 }
 
@@ -673,6 +675,136 @@ test "solving refuses bad input, and anyone who isn't an author" with scenarios 
   })
 }
 
+fn heavy_example_rules() -> Text { example_rules().replace(`".@C"`, `"@C."`) }
+
+// The example once crates can't be pushed, which breaks Pit and Detour.
+fn open_broken_example() -> Example {
+  example = open_example()
+  expect example.lee.put("/rules", proposal(1, heavy_example_rules())).status() == 200
+  example
+}
+
+fn repair(client: TestClient, id: Str, query: Str = "") -> Reply {
+  client.post("/levels/{id}/repair?{query}", "")
+}
+
+test "a repair gives a level its shortest solution, and changes nothing else" with scenarios {
+  with_server(() => {
+    Example { ann, detour, .. } = open_broken_example()
+    expected = ann.get("/levels").body.replace(
+      `"RD","verdict":{"playable":false,"won_early":false,"status":"not_won"`,
+      `"DR","verdict":{"playable":true,"won_early":false,"status":"won"`,
+    )
+
+    reply = repair(ann, detour)
+    expect reply.status() == 200
+    expect reply.json_at("search") == `{"outcome":"solved","solution":"DR"}`
+    expect reply.text_at("level.solution") == "DR" and is_playable(ann, detour)
+
+    power_loss()
+    start([])
+    expect ann.get("/levels").body == expected
+    expect ann.get("/levels/{detour}").body == reply.json_at("level")
+  })
+}
+
+test "a repair leaves a level alone if it's playable, or if no solution is found" with scenarios {
+  with_server(() => {
+    Example { ann, pit, detour, wall, .. } = open_broken_example()
+    (won, unknown) = (submit(ann, "Won", "@.", "R"), submit(ann, "Unknown", "@XG", "R"))
+    saved = stored_rows()
+    for (id, query, outcome) in [
+      (pit, "", "unsolvable"),
+      (detour, "board_limit=1", "gave_up"),
+      (won, "", "already_won"),
+      (unknown, "", "unknown_tile"),
+    ] {
+      reply = repair(ann, id, query)
+      expect reply.status() == 200 and reply.text_at("search.outcome") == outcome
+      expect reply.json_at("level") == ann.get("/levels/{id}").body and not is_playable(ann, id)
+    }
+
+    expect stored_rows() == saved and ann.get("/levels/{pit}").text_at("solution") == "RRRR"
+    expect repair(ann, detour).status() == 200
+    for id in [detour, wall] {
+      reply = repair(ann, id)
+      expect reply.status() == 409 and reply.text_at("error") == "already_playable"
+    }
+
+    expect ann.get("/levels/{wall}").text_at("solution") == "DRRRU"
+  })
+}
+
+test "only its author or a lead repairs a level, and bad input is refused" with scenarios {
+  with_server(() => {
+    Example { lee, ann, detour, wall, .. } = open_broken_example()
+    bo = hire("bo", "author")
+    expect bo.get("/levels/{detour}/solve").text_at("search.solution") == "DR"
+    expect repair(bo, detour).status() == 403 and repair(bo, wall).status() == 403
+    for (client, status) in [(sign_up("eve"), 403), (anonymous(), 401)] {
+      expect repair(client, detour).status() == status
+      expect repair(client, "nothing").status() == status
+    }
+
+    expect repair(ann, "nothing").status() == 404
+    for query in bad_limits { expect repair(ann, detour, query).status() == 400 }
+    expect not is_playable(ann, detour)
+    expect repair(lee, detour).text_at("level.author") == member_id("ann")
+    expect is_playable(ann, detour)
+  })
+}
+
+test "a repair that's sent again with its idempotency key gets the first reply" with scenarios {
+  with_server(() => {
+    Example { ann, detour, .. } = open_broken_example()
+    with_key = ann.with_header("idempotency-key", "k")
+    first = repair(with_key, detour)
+    expect first.status() == 200 and repair(with_key, detour).body == first.body
+  })
+}
+
+// This runs many times, with the server's tasks in a different order each time.
+test "a repair never undoes what others do at the same time" with scenarios {
+  with_server(() => {
+    Example { lee, ann, detour, .. } = open_broken_example()
+    (path, other) = ("/levels/{detour}", each("revise", "delete", "publish", "repair"))
+    replies = simulate(only: [], () => tasks.map_index(2, i => {
+      if i == 0 { return repair(ann, detour) }
+      match other {
+        "revise" => lee.put(path, level("Revised", "@C. .G.", "DUDR"))
+        "delete" => lee.delete(path)
+        "publish" => lee.put("/rules", proposal(2, example_rules()))
+        else => repair(lee, detour)
+      }
+    }))
+
+    (statuses, now) = (replies.map(reply => reply.status()), ann.get(path))
+    match other {
+      "revise" => {
+        expect statuses is [200 | 409, 200] and now.body == replies[1].body
+      }
+      "delete" => expect statuses is [200 | 404, 204] and now.status() == 404
+      "publish" => {
+        expect statuses is [200 | 409, 200] and is_playable(ann, detour)
+        expect now.text_at("solution") == if statuses[0] == 200 { "DR" } else { "RD" }
+      }
+      else => expect statuses.sorted() == [200, 409] and now.text_at("solution") == "DR"
+    }
+  })
+}
+
+// This runs many times, with a crash, a power loss or a disk fault at each write in turn.
+test "whatever fails, a repair's solution and verdict change together" with scenarios {
+  with_server(() => {
+    Example { ann, detour, .. } = open_broken_example()
+    reply = simulate(() => repair(ann, detour))
+
+    solution = ann.get("/levels/{detour}").text_at("solution")
+    expect solution == if is_playable(ann, detour) { "DR" } else { "RD" }
+    if reply.end is :status(200) { expect solution == "DR" }
+  })
+}
+
 // The next two tests find each route by themselves, starting from these people and requests.
 fn set_up_team(name: Str) -> Customer {
   admin = hire("{name}-admin", "admin")
@@ -692,6 +824,8 @@ fn set_up_team(name: Str) -> Customer {
   id = submit(author, "{name}'s level", "@G", "R")
   expect author.put("/levels/{id}", level("{name}'s level", "@.G", "RR")).status() == 200
   expect solve(author, "@.G", "board_limit=9").status() == 200
+  expect repair(author, submit(author, "{name}'s draft", "@G", "L")).status() == 200
+  _ = submit(author, "{name}'s lost level", "@#G", "R")
   Customer {
     people: [admin, lead, author],
     refused: [

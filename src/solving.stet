@@ -1,20 +1,23 @@
-// The routes that search for a grid's shortest solution.
+// The routes that search for a grid's shortest solution, and repair a level with it.
 import error
 import json { Json }
-import server/http { Request }
+import server/http { Request, Response }
 import server/saved_state
 import server/verbs { Verbs }
 import ./access { Author }
 import ./board { Board }
 import ./levels
+import ./repair { Repair }
 import ./solver { BoardLimit, default_board_limit }
 import ./state { database, State }
-import ./views { SearchView }
+import ./turns
+import ./views { LevelView, SearchView }
 
 pub fn add_routes(edit router: http.Router<Text>) {
   router.with(http.Options { time_limit: 30s, cpu: 5s, memory: solver.max_memory }, group => {
     group.read("POST /solve", solve_grid)
     group.read("GET /levels/:id/solve", solve_level)
+    group.write("POST /levels/:id/repair", repair_level)
   })
 }
 
@@ -39,4 +42,43 @@ fn solve(request: Request, state: State, start: Board, limit: BoardLimit) -> Sol
   ruleset = state.ruleset
   finding = request.compute(() => solver.search(ruleset, start, limit))
   Solved { rules_version: state.version, search: SearchView(finding) }
+}
+
+data Repaired is Json { level: LevelView, search: SearchView }
+
+fn repair_level(author: Author, request: Request, id: Str, effort: Effort) -> Response {
+  repair = search_for_repair(author, request, id, effort.board_limit)
+
+  // Only the write refuses, so that a retry with the same idempotency key gets its first reply.
+  turns.in_turn(() => {
+    database.write(request, author.caller, (state, tx) => {
+      _ = levels.level_to_change(state, tx, id)
+      http.json_of(200, finish_repair(edit state, id, repair))
+    })
+  })
+}
+
+// Returns none for a repair that's going to be refused, so that nobody waits for its search.
+fn search_for_repair(author: Author, request: Request, id: Str, limit: BoardLimit) -> Repair? {
+  state = database.state()
+  level = try state.levels.get(id)
+  if level.verdict.is_playable() or not access.may_set_out_to_change_level(author, level.author) {
+    return none
+  }
+
+  (version, ruleset) = (state.version, state.ruleset)
+  request.compute(() => Repair(version, ruleset, level, limit))
+}
+
+fn finish_repair(edit state: State, id: Str, searched: Repair?) -> Repaired {
+  if searched is none and error.found(state.levels.get(id)).verdict.is_playable() {
+    fail error.conflict("the level is already playable", code: "already_playable")
+  }
+
+  if searched is some(repair) and repair.is_current(state, id) {
+    repair.save(edit state, id)
+    return Repaired { level: levels.stored_level(state, id), search: SearchView(repair.finding) }
+  }
+
+  fail error.conflict("the level or the rules changed during the search", code: "changed")
 }
