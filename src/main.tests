@@ -556,6 +556,7 @@ test "only a lead previews or publishes a rule, of any trigger and direction" wi
         body = proposal(version, mine_json.replace(`"on": "chain", "direction": "down"`, kind))
         for (client, status) in refused {
           expect client.post("/rules/preview", body).status() == status
+          expect client.post("/rules/preview?search=true&board_limit=9", body).status() == status
           expect client.put("/rules", body).status() == status
         }
 
@@ -805,6 +806,71 @@ test "whatever fails, a repair's solution and verdict change together" with scen
   })
 }
 
+fn preview(lead: TestClient, ruleset: Str, query: Str) -> Reply {
+  lead.post("/rules/preview?{query}", proposal(1, ruleset))
+}
+
+test "a preview that searches says whether each broken level is lost" with scenarios {
+  with_server(() => {
+    Example { lee, pit, detour, .. } = open_example()
+    saved = stored_rows()
+    reply = preview(lee, heavy_example_rules(), "search=true")
+    expect stored_rows() == saved and reply.int_at("report.broken.size") == 2
+    expect reply.text_at("report.broken.0.id") == pit
+    expect reply.json_at("report.broken.0.search") == `{"outcome":"unsolvable"}`
+    expect reply.text_at("report.broken.1.id") == detour
+    expect reply.json_at("report.broken.1.search") == `{"outcome":"solved","solution":"DR"}`
+
+    // That and the two lists are all that it adds, and only when it's asked to.
+    plain = reply.json_at("report")
+      .replace(`,"search":{"outcome":"unsolvable"}`, "")
+      .replace(`,"search":{"outcome":"solved","solution":"DR"}`, "")
+      .replace(`,"shortcuts":[],"undecided":[]`, "")
+    expect reply.contains(`"shortcuts":[],"undecided":[]`)
+    for query in ["", "search=false", "board_limit=5"] {
+      expect preview(lee, heavy_example_rules(), query).json_at("report") == plain
+    }
+
+    published = lee.put("/rules?search=true", proposal(1, heavy_example_rules()))
+    expect published.json_at("report") == plain
+  })
+}
+
+test "a preview that searches lists shortcuts, and the levels that it gave up on" with scenarios {
+  with_server(() => {
+    Example { lee, wall, .. } = open_example()
+    jump = `{"name": "jump", "on": "move", "before": "@#.", "after": ".#@"}, {"name": "fall"`
+    jumping = example_rules().replace(`{"name": "fall"`, jump)
+    old_lists = `{"levels_replayed":3,"broken":[],"won_early":[],"fixed":[],"changed":[],`
+    entry = `[{"id":"` + wall + `","title":"Wall","author":"` + member_id("ann") + `","before":`
+    after = `,"after":{"outcome":"solved","solution":"RR"}}]`
+
+    shortcut = entry + `{"outcome":"solved","solution":"DRRUR"}` + after
+    expect preview(lee, jumping, "search=true").json_at("report")
+      == old_lists + `"shortcuts":` + shortcut + `,"undecided":[]}`
+
+    undecided = entry + `{"outcome":"gave_up","searched_moves":4}` + after
+    expect preview(lee, jumping, "search=true&board_limit=5").json_at("report")
+      == old_lists + `"shortcuts":[],"undecided":` + undecided + "}"
+  })
+}
+
+test "a preview refuses a bad search or limit, and another version" with scenarios {
+  with_server(() => {
+    lee = open_example().lee
+    for query in ["search=maybe", "search=", "search=1", "search=on", "search=TRUE"] {
+      expect preview(lee, example_rules(), query).status() == 400
+    }
+
+    for query in bad_limits {
+      expect preview(lee, example_rules(), query).status() == 400
+      expect preview(lee, example_rules(), "search=true&{query}").status() == 400
+    }
+
+    expect lee.post("/rules/preview?search=true", proposal(0, example_rules())).status() == 409
+  })
+}
+
 // The next two tests find each route by themselves, starting from these people and requests.
 fn set_up_team(name: Str) -> Customer {
   admin = hire("{name}-admin", "admin")
@@ -815,6 +881,7 @@ fn set_up_team(name: Str) -> Customer {
   // These have every optional field too.
   rules = lead.get("/rules").body
   expect lead.post("/rules/preview", rules).status() == 200
+  expect lead.post("/rules/preview?search=true&board_limit=9", rules).status() == 200
   expect lead.put("/rules", rules).status() == 200
 
   leaver = hire("{name}-leaver", "author")

@@ -1,10 +1,12 @@
 // The report on a change of rules, as it's sent to the lead.
 import json { Json }
+import ./comparison { Comparison, Comparisons }
 import ./impact { assess, Difference, Impact }
 import ./prepared { Trial }
 import ./ruleset { Ruleset }
+import ./solver { BoardLimit }
 import ./state { Level, State }
-import ./views { FrameView, VerdictView }
+import ./views { FrameView, SearchView, VerdictView }
 import ./board
 
 // `direction` is left out for move 0.
@@ -17,6 +19,7 @@ pub data Entry {
   before: VerdictView,
   after: VerdictView,
   first_difference: DifferenceView,
+  search: SearchView? = none,
 }
 
 // It has this level's two verdicts, its first different move, and the boards after that move.
@@ -54,13 +57,16 @@ fn Entry.new(id: Str, level: Level, impact: Impact, first: Difference) -> Entry 
 }
 
 // A level may be in `won_early` as well as in `broken` or `fixed`. `changed` has the levels that
-// behave differently but are in none of those.
+// behave differently but are in none of those. The last two lists are only there if the lead asked
+// for searches.
 pub data Report is Json {
   levels_replayed: Int,
   broken: List<Entry> = [],
   won_early: List<Entry> = [],
   fixed: List<Entry> = [],
   changed: List<Entry> = [],
+  shortcuts: List<Comparison>? = none,
+  undecided: List<Comparison>? = none,
 }
 
 spec type Heading = broken | won_early | fixed | changed
@@ -178,4 +184,16 @@ fn Report.add(edit self, id: Str, level: Level, impact: Impact) {
   } else if not wins_early {
     @changed.push(entry)
   }
+}
+
+// Searches each broken level under the proposed rules, and those that stay playable under both.
+pub fn Report.add_searches(edit self, state: State, trial: Trial, limit: BoardLimit) {
+  for edit entry in @broken {
+    level = state.levels.get(entry.id) else panic("a report lists only stored levels")
+    entry.search = SearchView(solver.search(trial.proposed, level.puzzle.start, limit))
+  }
+
+  Comparisons { shortcuts, undecided } = take Comparisons(state, trial, limit)
+  @shortcuts = shortcuts
+  @undecided = undecided
 }

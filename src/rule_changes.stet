@@ -8,6 +8,7 @@ import ./access { Author, Lead }
 import ./prepared { Trial }
 import ./report { Report }
 import ./ruleset { Ruleset }
+import ./solver { BoardLimit, default_board_limit }
 import ./state { database, State }
 import ./turns
 
@@ -17,8 +18,10 @@ pub fn add_routes(edit router: http.Router<Text>) {
   // These replay every level twice. With all of the sizes at their limits, that takes minutes,
   // a proposal is 330 KB of JSON, and writing a report's 58 MB takes half a second.
   router.with(http.Options { time_limit: 10m, max_body: 1 << 20, cpu: 5s }, group => {
-    // allow(mass-assignment): nothing is saved.
-    group.read("POST /rules/preview", preview)
+    group.with(http.Options { memory: solver.max_memory }, searching => {
+      // allow(mass-assignment): nothing is saved.
+      searching.read("POST /rules/preview", preview)
+    })
 
     // allow(mass-assignment): a lead is meant to set every field of the ruleset.
     group.write("PUT /rules", publish)
@@ -50,14 +53,22 @@ fn Proposal.check_based_on(self, current_version: Int) {
 // `version` is the one that's now in force.
 data Answer is Json { version: Int, report: Report }
 
-fn preview(_: Lead, request: Request, proposal: Proposal) -> Answer {
+// A Bool would also take other spellings, such as 1.
+type Flag = Text where it == "true" or it == "false", "must be true or false"
+
+data Searching is http.Query {
+  search: Flag = "false",
+  board_limit: BoardLimit = default_board_limit,
+}
+
+fn preview(_: Lead, request: Request, searching: Searching, proposal: Proposal) -> Answer {
   claim never uses saved_state.Store except [saved_state.Database.read]
 
   proposal.validate()
-  database.read(request, state => foresee(state, proposal))
+  database.read(request, state => foresee(state, proposal, searching))
 }
 
-fn foresee(state: State, proposal: Proposal) -> Answer {
+fn foresee(state: State, proposal: Proposal, searching: Searching) -> Answer {
   claim before State.complete { state.version == proposal.version }
   claim succeeds == (proposal.version == state.version)
   claim if succeeds {
@@ -65,12 +76,16 @@ fn foresee(state: State, proposal: Proposal) -> Answer {
   }
 
   proposal.check_based_on(state.version)
-  Answer { version: state.version, report: Report(state, state.try_rules(proposal.ruleset)) }
+  trial = state.try_rules(proposal.ruleset)
+  var report = Report(state, trial)
+  if searching.search == "true" { report.add_searches(state, trial, searching.board_limit) }
+  Answer { version: state.version, report }
 }
 
 fn publish(lead: Lead, request: Request, proposal: Proposal) -> Response {
   // Nobody waits for the replays of a proposal that can't go ahead.
   claim before State.complete(state, _) { state.version == proposal.version }
+  claim never uses solver.search
 
   proposal.validate()
 
