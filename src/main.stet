@@ -15,6 +15,7 @@ import ./levels
 import ./replay
 import ./report
 import ./rule_changes
+import ./search_slots { SearchSlots }
 import ./solving
 import ./state { database }
 import ./turns { Turns }
@@ -67,7 +68,7 @@ fn main() {
 
   // Check the settings first, since opening the data may upgrade it, and that can't be undone.
   http_config.validate(host)
-  with saved_state.Store = database.open(), Turns = turns.new() {
+  with saved_state.Store = database.open(), Turns = turns.new(), SearchSlots = search_slots.new() {
     upgrade.replay_if_new_build()
     members.add_admin_from_env("ADMIN_NAME", "ADMIN_PASSWORD", database, Role.admin.rank)
     cores.each(config.core_count(port), _ => {

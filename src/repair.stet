@@ -16,7 +16,7 @@ pub type Repair {
 }
 
 pub fn Repair.new(version: Int, ruleset: Ruleset, level: Level, limit: BoardLimit) -> Repair {
-  require not level.verdict.is_playable()
+  proved require not level.verdict.is_playable()
 
   finding = solver.search(ruleset, level.puzzle.start, limit)
   played = if finding.outcome is :solved(solution) {
@@ -34,7 +34,7 @@ pub fn Repair.is_current(self, state: State, id: Str) -> Bool {
 }
 
 pub fn Repair.save(self, edit state: State, id: Str) {
-  require @is_current(state, id)
+  proved require @is_current(state, id)
 
   if @played is some(played) { state.save_level(id, @level.title, @level.author, played) }
 }

@@ -8,6 +8,7 @@ import ./access { Author, Lead }
 import ./prepared { Trial }
 import ./report { Report }
 import ./ruleset { Ruleset }
+import ./search_slots { in_slot }
 import ./solver { BoardLimit, default_board_limit }
 import ./state { database, State }
 import ./turns
@@ -65,10 +66,16 @@ fn preview(_: Lead, request: Request, searching: Searching, proposal: Proposal) 
   claim never uses saved_state.Store except [saved_state.Database.read]
 
   proposal.validate()
-  database.read(request, state => foresee(state, proposal, searching))
+  if searching.search == "false" {
+    return database.read(request, state => foresee(state, proposal, search_limit: none))
+  }
+
+  // Nobody waits for a slot for a proposal that can't go ahead.
+  database.read(request, state => proposal.check_based_on(state.version))
+  in_slot(() => database.read(request, state => foresee(state, proposal, searching.board_limit)))
 }
 
-fn foresee(state: State, proposal: Proposal, searching: Searching) -> Answer {
+fn foresee(state: State, proposal: Proposal, search_limit: BoardLimit?) -> Answer {
   claim before State.complete { state.version == proposal.version }
   claim succeeds == (proposal.version == state.version)
   claim if succeeds {
@@ -78,7 +85,7 @@ fn foresee(state: State, proposal: Proposal, searching: Searching) -> Answer {
   proposal.check_based_on(state.version)
   trial = state.try_rules(proposal.ruleset)
   var report = Report(state, trial)
-  if searching.search == "true" { report.add_searches(state, trial, searching.board_limit) }
+  if search_limit is some(limit) { report.add_searches(state, trial, limit) }
   Answer { version: state.version, report }
 }
 

@@ -8,6 +8,7 @@ import ./access { Author }
 import ./board { Board }
 import ./levels
 import ./repair { Repair }
+import ./search_slots { in_slot }
 import ./solver { BoardLimit, default_board_limit }
 import ./state { database, State }
 import ./turns
@@ -40,7 +41,7 @@ fn solve_level(_: Author, request: Request, id: Str, effort: Effort) -> Solved {
 
 fn solve(request: Request, state: State, start: Board, limit: BoardLimit) -> Solved {
   ruleset = state.ruleset
-  finding = request.compute(() => solver.search(ruleset, start, limit))
+  finding = in_slot(() => request.compute(() => solver.search(ruleset, start, limit)))
   Solved { rules_version: state.version, search: SearchView(finding) }
 }
 
@@ -67,7 +68,7 @@ fn search_for_repair(author: Author, request: Request, id: Str, limit: BoardLimi
   }
 
   (version, ruleset) = (state.version, state.ruleset)
-  request.compute(() => Repair(version, ruleset, level, limit))
+  in_slot(() => request.compute(() => Repair(version, ruleset, level, limit)))
 }
 
 fn finish_repair(edit state: State, id: Str, searched: Repair?) -> Repaired {

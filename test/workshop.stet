@@ -8,6 +8,7 @@ import web
 data Login is Json { name: Text, password: Text }
 data Session is Json { token: Text }
 pub data Submission is Json { title: Text, grid: List<Text>, solution: Text }
+pub data Sketch is Json { grid: List<Text> }
 pub data Tile { name: Text, symbol: Text }
 pub data Rule { name: Text, on: Text, direction: Text, before: Text, after: Text }
 pub data Goal { tile: Text, at_most: Int }
@@ -57,6 +58,12 @@ pub fn status_of<T: Json>(api: web.Client, method: Literal, path: Url, body: T) 
   outcome = api.send(path, web.Request { method, body: :json(json.encode(body)) })
   :response(reply) = outcome else panic("the server didn't answer")
   reply.status
+}
+
+// Sends a request that has no body, and may be refused.
+pub fn call(api: web.Client, method: Literal, path: Url) -> web.Response {
+  :response(reply) = api.send(path, web.Request { method }) else panic("the server didn't answer")
+  reply
 }
 
 pub fn check(holds: Bool, what: Literal) {

@@ -1,0 +1,60 @@
+// Sends far more searches than there are cores, each too long for its limit of 30 s. Saves and
+// logins have to go on meanwhile. Work takes no time in a scene, so this is a script.
+import exec
+import tasks
+import web
+import ./search_game { field, proposal, warehouse }
+import ./workshop { check, send, Sketch, start, status_of, Submission }
+
+const searches = 60
+
+fn search(api: web.Client, id: Str, route: Int) -> Int {
+  sketch = Sketch { grid: warehouse().grid }
+  match route {
+    0 => status_of(api, "POST", "/solve?board_limit=200000", sketch)
+    1 => workshop.call(api, "GET", "/levels/{id}/solve?board_limit=200000").status
+    else => workshop.call(api, "POST", "/levels/{id}/repair?board_limit=200000").status
+  }
+}
+
+// The level has enough moves for its replay to need one of the threads that searches use.
+fn keep_working(api: web.Client) {
+  for _ in 0..4 {
+    _ = tasks.sleep(2s)
+    began = Clock.monotonic()
+    _ = send(workshop.log_in(), "POST", "/levels", Submission {
+      ..field("New"),
+      solution: "RL".repeat(100),
+    })
+
+    check(Clock.monotonic() - began < 10s, "a login and a save don't wait for the searches")
+  }
+
+  // Nor does a request that's refused.
+  began = Clock.monotonic()
+  check(search(api, "nothing", 1) == 404 and search(api, "nothing", 2) == 404, "it isn't found")
+  stale = status_of(api, "POST", "/rules/preview?search=true", proposal(0))
+  check(stale == 409 and Clock.monotonic() - began < 10s, "a refusal doesn't wait")
+}
+
+fn main() {
+  var server = start()
+  api = workshop.log_in()
+  _ = send(api, "PUT", "/rules", proposal(0))
+  id = send(api, "POST", "/levels", warehouse()).at("id").text()
+  saved = api.get("/levels/{id}").body
+
+  tasks.each_index(searches + 1, i => {
+    if i == searches { return keep_working(api) }
+    began = Clock.monotonic()
+    check(search(api, id, i % 3) == if i % 3 == 2 { 503 } else { 504 }, "each search is stopped")
+    check(Clock.monotonic() - began < 45s, "it's stopped at its time limit")
+  })
+
+  check(api.get("/levels/{id}").body == saved, "nothing has changed")
+  check(
+    status_of(api, "POST", "/solve", Sketch { grid: ["@G"] }) == 200,
+    "the slots are free again",
+  )
+  check(exec.stop(server, :term, 10s) is :exited(0), "the searches have really ended")
+}
