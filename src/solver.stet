@@ -65,11 +65,20 @@ fn Progress.try_move(edit self, ruleset: Ruleset, limit: BoardLimit, at: Int, mo
   if frame.status is :not_won {
     // One board over the limit is enough to give up on, so no more are kept.
     if @lines.size <= limit and not @lines.has(frame.board) {
-      @lines[frame.board] = @lines.value_at(at) + [move]
+      @lines[frame.board] = and_then(@lines.value_at(at), move)
     }
   } else if frame.status is :won {
-    if @win is none { @win = @lines.value_at(at) + [move] }
+    if @win is none { @win = and_then(@lines.value_at(at), move) }
   } else if @runaway is none {
-    @runaway = Runaway { moves: @lines.value_at(at) + [move], status: frame.status }
+    @runaway = Runaway { moves: and_then(@lines.value_at(at), move), status: frame.status }
   }
+}
+
+// `moves + [move]` would leave room for as many again, which adds 200 MB to the largest search.
+fn and_then(moves: Moves, move: Direction) -> Moves {
+  var longer = List<Direction>()
+  longer.reserve(moves.size + 1)
+  longer.extend(moves)
+  longer.push(move)
+  longer
 }
