@@ -19,7 +19,7 @@ pub fn proposal(version: Int) -> Proposal {
 pub fn field(title: Str) -> Submission {
   var grid: List<Text> = ["@" + ".".repeat(31)]
   grid.grow_to(31, ".".repeat(32))
-  grid.push(".".repeat(8) + "G" + ".".repeat(23))
+  grid.push("G" + ".".repeat(31))
   Submission { title, grid, solution: "U" }
 }
 

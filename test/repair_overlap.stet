@@ -1,0 +1,53 @@
+// Changes a level or the rules while a repair is searching for a solution that it would save. Work
+// takes no time in a scene, so this is a script.
+import exec
+import json
+import tasks
+import web
+import ./search_game { field, proposal }
+import ./workshop { call, check, send, start, status_of }
+
+// `change` returns its request's status. This returns the repair's, and its error code.
+fn repair_during(api: web.Client, id: Str, change: concurrent fn() -> Int) -> Text {
+  tasks.map_index(2, i => {
+    if i == 1 {
+      _ = tasks.sleep(300ms)
+      check(change() < 300, "the change is saved")
+      return ""
+    }
+
+    reply = call(api, "POST", "/levels/{id}/repair")
+    "{reply.status} {json.parse(reply.body).at("error").opt_text() else "repaired"}"
+  })[0]
+}
+
+fn main() {
+  var server = start()
+  api = workshop.log_in()
+  _ = send(api, "PUT", "/rules", proposal(0))
+  (kept, deleted) = (
+    send(api, "POST", "/levels", field("First")).at("id").text(),
+    send(api, "POST", "/levels", field("Second")).at("id").text(),
+  )
+
+  var answer =
+    repair_during(api, kept, () => status_of(api, "PUT", "/levels/{kept}", field("Renamed")))
+  check(answer == "409 changed", "an edit stops the repair")
+
+  answer = repair_during(api, kept, () => status_of(api, "PUT", "/rules", proposal(1)))
+  check(answer == "409 changed", "a publishing stops it, even of the same rules")
+
+  level = json.parse(api.get("/levels/{kept}").body)
+  check(
+    level.at("title").text() == "Renamed" and level.at("solution").text() == "U",
+    "nothing is saved",
+  )
+
+  answer = repair_during(api, deleted, () => call(api, "DELETE", "/levels/{deleted}").status)
+  check(answer == "404 not_found", "a deleted level isn't found")
+  check(call(api, "GET", "/levels/{deleted}").status == 404, "it stays deleted")
+
+  answer = repair_during(api, kept, () => status_of(api, "POST", "/levels", field("Third")))
+  check(answer == "200 repaired", "another level's save doesn't stop it")
+  check(exec.stop(server, :term, 10s) is :exited(0), "the server stops cleanly")
+}
