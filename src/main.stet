@@ -16,6 +16,7 @@ import ./replay
 import ./report
 import ./rule_changes
 import ./search_slots { SearchSlots }
+import ./solver
 import ./solving
 import ./state { database }
 import ./turns { Turns }
@@ -40,6 +41,10 @@ claim before replay.play inside saved_state.Database.read,
     upgrade.replay_if_new_build {
   true
 }
+
+// Nor does a search hold up a save. It's never in a change, and only a few run at once.
+claim before solver.search inside saved_state.Database.read, http.Request.compute { true }
+claim before solver.search inside search_slots.in_slot { true }
 
 // Nothing is served while the verdicts may be another build's.
 claim before http.serve { upgrade.replay_if_new_build returned _ }

@@ -186,9 +186,33 @@ fn Report.add(edit self, id: Str, level: Level, impact: Impact) {
   }
 }
 
+// Each broken level has its search under the proposed rules, and the two lists are exact.
+pub spec fn Report.has_searches(self, state: State, proposed: Ruleset, limit: BoardLimit) -> Bool {
+  (every entry in @broken { entry.has_search(state, proposed, limit) })
+    and @shortcuts is some(shortcuts)
+    and @undecided is some(undecided)
+    and Comparisons { shortcuts, undecided }.is_exact(state, proposed, limit)
+}
+
+spec fn Entry.has_search(self, state: State, proposed: Ruleset, limit: BoardLimit) -> Bool {
+  state.levels.row(@id) is some(level)
+    and @search is some(shown)
+    and shown.shows(solver.search(proposed, level.puzzle.start, limit))
+}
+
 // Searches each broken level under the proposed rules, and those that stay playable under both.
 pub fn Report.add_searches(edit self, state: State, trial: Trial, limit: BoardLimit) {
-  for edit entry in @broken {
+  proved require @is_exact(state, trial.proposed)
+  claim @is_exact(state, trial.proposed) and @has_searches(state, trial.proposed, limit)
+
+  for done, edit entry in @broken {
+    invariant @broken.size == (old @broken).size
+    invariant every i in 0..@broken.size {
+      @broken[i] == Entry { ..(old @broken)[i], search: @broken[i].search }
+    }
+
+    invariant every i in 0..done { @broken[i].has_search(state, trial.proposed, limit) }
+
     level = state.levels.get(entry.id) else panic("a report lists only stored levels")
     entry.search = SearchView(solver.search(trial.proposed, level.puzzle.start, limit))
   }

@@ -67,15 +67,17 @@ fn preview(_: Lead, request: Request, searching: Searching, proposal: Proposal) 
 
   proposal.validate()
   if searching.search == "false" {
-    return database.read(request, state => foresee(state, proposal, search_limit: none))
+    return database.read(request, state => foresee(state, proposal))
   }
 
   // Nobody waits for a slot for a proposal that can't go ahead.
   database.read(request, state => proposal.check_based_on(state.version))
-  in_slot(() => database.read(request, state => foresee(state, proposal, searching.board_limit)))
+  in_slot(() => {
+    database.read(request, state => foresee_and_search(state, proposal, searching.board_limit))
+  })
 }
 
-fn foresee(state: State, proposal: Proposal, search_limit: BoardLimit?) -> Answer {
+fn foresee(state: State, proposal: Proposal) -> Answer {
   claim before State.complete { state.version == proposal.version }
   claim succeeds == (proposal.version == state.version)
   claim if succeeds {
@@ -83,9 +85,22 @@ fn foresee(state: State, proposal: Proposal, search_limit: BoardLimit?) -> Answe
   }
 
   proposal.check_based_on(state.version)
+  Answer { version: state.version, report: Report(state, state.try_rules(proposal.ruleset)) }
+}
+
+fn foresee_and_search(state: State, proposal: Proposal, limit: BoardLimit) -> Answer {
+  claim before State.complete { state.version == proposal.version }
+  claim succeeds == (proposal.version == state.version)
+  claim if succeeds {
+    result.version == state.version
+      and result.report.is_exact(state, proposal.ruleset)
+      and result.report.has_searches(state, proposal.ruleset, limit)
+  }
+
+  proposal.check_based_on(state.version)
   trial = state.try_rules(proposal.ruleset)
   var report = Report(state, trial)
-  if search_limit is some(limit) { report.add_searches(state, trial, limit) }
+  report.add_searches(state, trial, limit)
   Answer { version: state.version, report }
 }
 

@@ -8,6 +8,7 @@ import ./access { Author }
 import ./board { Board }
 import ./levels
 import ./repair { Repair }
+import ./replay
 import ./search_slots { in_slot }
 import ./solver { BoardLimit, default_board_limit }
 import ./state { database, State }
@@ -40,6 +41,11 @@ fn solve_level(_: Author, request: Request, id: Str, effort: Effort) -> Solved {
 }
 
 fn solve(request: Request, state: State, start: Board, limit: BoardLimit) -> Solved {
+  claim if succeeds {
+    result.rules_version == state.version
+      and result.search.shows(solver.search(state.ruleset, start, limit))
+  }
+
   ruleset = state.ruleset
   finding = in_slot(() => request.compute(() => solver.search(ruleset, start, limit)))
   Solved { rules_version: state.version, search: SearchView(finding) }
@@ -48,6 +54,8 @@ fn solve(request: Request, state: State, start: Board, limit: BoardLimit) -> Sol
 data Repaired is Json { level: LevelView, search: SearchView }
 
 fn repair_level(author: Author, request: Request, id: Str, effort: Effort) -> Response {
+  claim never uses State.save_level except [finish_repair]
+
   repair = search_for_repair(author, request, id, effort.board_limit)
 
   // Only the write refuses, so that a retry with the same idempotency key gets its first reply.
@@ -72,6 +80,25 @@ fn search_for_repair(author: Author, request: Request, id: Str, limit: BoardLimi
 }
 
 fn finish_repair(edit state: State, id: Str, searched: Repair?) -> Repaired {
+  claim succeeds == (searched is some(repair) and repair.is_current(old state, id))
+  claim if fails { identical(state, old state) }
+  claim if succeeds and searched is some(repair) {
+    repair.is_carried_out(old state, state, id)
+      and result.level.id == id
+      and result.level.is_stored_in(state)
+      and result.search.shows(repair.finding)
+  }
+
+  // Whatever the verdict said, no solution that won is lost.
+  claim if (old state).is_up_to_date() {
+    every other: Text {
+      if (old state).levels.row(other) is some(was)
+          and any n: Int { replay.wins_at((old state).ruleset, was.puzzle, n) } {
+        state.levels.row(other) == was
+      }
+    }
+  }
+
   if searched is none and error.found(state.levels.get(id)).verdict.is_playable() {
     fail error.conflict("the level is already playable", code: "already_playable")
   }

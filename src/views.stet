@@ -93,7 +93,27 @@ pub data SearchView is Json {
   runaway: RunawayView? = none,
 }
 
+pub spec fn SearchView.shows(self, finding: Finding) -> Bool {
+  shows_outcome = match (finding.outcome, @outcome, @solution, @searched_moves) {
+    (:solved(moves), :solved, some(letters), none) => letters == board.format_moves(moves)
+    (:gave_up(length), :gave_up, none, some(searched_moves)) => searched_moves == length
+    (:unsolvable, :unsolvable, none, none) => true
+    (:already_won, :already_won, none, none) => true
+    (:unknown_tile, :unknown_tile, none, none) => true
+    else => false
+  }
+
+  shows_outcome and match (finding.runaway, @runaway) {
+    (some(first), some(shown)) =>
+      shown.moves == board.format_moves(first.moves) and shown.status == first.status
+    (none, none) => true
+    else => false
+  }
+}
+
 pub fn SearchView.new(finding: Finding) -> SearchView {
+  claim result.shows(finding)
+
   runaway = finding.runaway.map(first => {
     RunawayView { moves: board.format_moves(first.moves), status: first.status }
   })
