@@ -151,6 +151,7 @@ fn Progress.follow(edit self, problem: Problem, at: Int, searched: Int) {
     }
   }
 
+  // Nothing is forgotten about the lines that were followed earlier.
   prove every i in 0..at {
     every move: Direction { @covers(problem, @lines.value_at(i) + [move]) }
   } by {

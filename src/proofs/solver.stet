@@ -81,12 +81,11 @@ proof fn one_more_move(
   require 0 <= length and moves.size <= length + 1
   claim after.covers(problem, moves)
 
-  if moves.size == 0 {
-    stays_covered(before, after, problem, moves)
-  } else {
+  if moves.size > 0 {
     shorter: Moves = moves[..moves.size - 1]
     last = moves[moves.size - 1]
-    prove before.covers(problem, shorter)
+
+    // If it has ended, its last move is ignored.
     stays_covered(before, after, problem, shorter)
     prove every i in 0..before.lines.size {
       if problem.after(shorter).status is :not_won
@@ -97,8 +96,10 @@ proof fn one_more_move(
     } by {
       line = before.lines.value_at(i)
       prove after.covers(problem, line + [last])
+
+      // The same move after that line ends in the same way, and comes no later.
       prove problem.after(line + [last]) == problem.after(moves)
-      prove rank(line + [last]) <= rank(moves)
+        and rank(line + [last]) <= rank(moves)
     }
   }
 }
