@@ -1,7 +1,11 @@
 # Notes
 
 ## Open questions about the spec
-None.
+- **May a search wait for other searches?** Here it may, since a crowd of them would hold up saves.
+  So a quick search can wait behind long ones, and even run out of time there.
+- **Should a preview that runs out of time report what it has?** Here it gets only a 5xx, as the
+  ticket says. It searches every playable level twice, so about 300 large, open levels are enough
+  for that at the default limit. A lower `board_limit` is the only way round it.
 
 ## Rules that must always hold
 1. A level is marked playable only if its stored solution wins under the current rules, as the
@@ -49,11 +53,14 @@ None.
 - Saving, replaying, solving or repairing one level may take 30 s, and a preview or a publishing 10
   minutes. Past that the request gets a 5xx and saves nothing, so a machine's speed never decides a
   verdict or a search's result. A save that has begun is waited for, however slow the disk is.
-- A search doesn't hold up other people's saves or logins.
+- A search doesn't hold up other people's saves or logins. One request for each core, and at least
+  two, may search at once. The others wait, which counts toward their time limit. For a repair, the
+  wait also counts as part of its search.
 - A repair gets 409 `changed` whatever its search found, if the level is no longer as it was, even
   in its title, or if any rules were published, even the same ones. An edit that leaves the level
   just as it was is no change.
-- A bad `board_limit` on a preview gets 400 even without `search=true`. Publishing ignores both.
+- `search` is exactly `true` or `false`. A bad `board_limit` on a preview gets 400 even without
+  `search=true`. Publishing ignores both.
 - A level that's in both `broken` and `won_early` has its `search` only in `broken`.
 - Publishing ends by replaying the levels that were saved while it ran. A level that's submitted or
   revised then waits for it, and is played again under the new rules. Both count toward its 30 s.

@@ -59,6 +59,23 @@ Play ends with a `status`: `won`, `not_won` (the moves ran out), `repeated_board
 `unknown_tile` (the grid has a tile that the rules don't define). A level's `verdict` has that
 status, `moves_played`, `playable` and `won_early`.
 
+## How a search works
+
+A search looks for a grid's shortest solution. It considers move strings of length 1, then 2, up to
+1,000, in the order `U`, `D`, `L`, `R`, and stops after the first length that has a win. It considers
+a length only if the shorter strings reach at most `board_limit` different boards that are still in
+play, counting the starting board. That's a query parameter from 1 to 200,000, by default 50,000.
+
+| `outcome` | Means |
+|-|-|
+| `solved` | `solution` is the first string that wins |
+| `unsolvable` | No string of up to 1,000 moves wins |
+| `gave_up` | The limit stopped it. No string of up to `searched_moves` moves wins |
+| `already_won`, `unknown_tile` | The starting grid is won, or has a tile that the rules don't define |
+
+If the last move of a string that was considered has its chain reaction stopped, the result also has
+`runaway`, with the `moves` and the `status` of the first such string.
+
 ## Routes
 
 Anyone may join, as an `outsider` who sees nothing until a lead gives them a role. The roles above
@@ -80,6 +97,9 @@ members. A stranger can join under a name that looks just like theirs.
 | `GET /levels`, `GET /levels/:id` | author | `?playable=true` or `false` filters the list |
 | `GET /levels/:id/replay` | author | Returns the board at the start and after each move |
 | `PUT /levels/:id`, `DELETE /levels/:id` | its author, or a lead | Replaces or deletes it |
+| `POST /solve` | author | Takes `{grid}`, searches it, and returns `{rules_version, search}` |
+| `GET /levels/:id/solve` | author | The same, for a stored level's grid |
+| `POST /levels/:id/repair` | its author, or a lead | Searches, saves the solution if one is found, and returns `{level, search}` |
 | `GET /healthz` | anyone | A readiness check |
 
 Lists take `?limit=` (up to 200) and `?from=`, which is the previous page's `next`. A proposal's
@@ -90,9 +110,21 @@ A report has four lists: `broken` (no longer playable), `won_early` (now won wit
 verdict `before` and `after`, and its `first_difference`: the move, and the board that each ruleset
 gives. Move 0 means that it differs before any move is made.
 
+With `POST /rules/preview?search=true`, each `broken` entry also has a `search` under the proposed
+rules, and the report has two more lists, of levels that are playable under both rulesets:
+`shortcuts` (the proposed rules give a shorter solution) and `undecided` (either search gave up).
+Their entries have the level's `id`, `title` and `author`, and its searches `before` and `after`.
+
+A repair gets 409 `already_playable` if the level doesn't need one. It gets 409 `changed` if the
+level or the rules changed during its search, and 404 if the level was deleted.
+
 The limits are 5,000 levels, 32 by 32 tiles, 1,000 moves, 200 rules, 100 winning conditions and a
 `step_limit` of 10,000. A rule change took 150 s and 165 MB with the first four at their limits.
 A new build's first start took 50 s with a workshop of that size.
+
+Solving or repairing may take 30 s, and a preview 10 minutes. With a few rules and the largest grid,
+a search took 1 s and up to 125 MB at the default limit, and 5 s and up to 460 MB at the greatest.
+One request for each core can search at once, so allow that much memory for each.
 
 ## What's proved, and what's tested
 
@@ -134,21 +166,43 @@ A new build's first start took 50 s with a workshop of that size.
 - A preview or a publishing only sets out to replay the levels if its `version` is the current one.
 - No request replays a level while it's writing to the store, where it would hold up logins.
 
+**Searching**
+- A search always ends and never panics. In one build, its result depends only on the rules, the
+  grid and the limit. src/search_spec.stet has the terms that its claims use.
+- Its solution wins, none is shorter, and none as short comes before it. It says `unsolvable` only if
+  no string of up to 1,000 moves wins, and when it gives up, none of `searched_moves` or fewer wins.
+  A string wins here just when it would as a level's solution.
+- It gives up only when more than `board_limit` boards are in play, and never considers a length
+  past that. It says `already_won` or `unknown_tile` just when that's so of the starting grid.
+- It has a `runaway` just when a string that it considered has one, and that's the first such string.
+- A reply shows what the search found. Solving alters nothing, and publishing never searches.
+- A repair changes at most one level's solution and verdict. It does so just when its search found a
+  solution, and the level is then playable. It's refused if the level or the rules are no longer as
+  it saw them, and it never replaces a solution that wins. That a repair which should go ahead gets
+  as far as its search is only tested.
+- With `search=true`, each broken level has its search under the proposed rules. `shortcuts` and
+  `undecided` have exactly the levels that belong in them, once each, with their true searches. The
+  order of the lists is only tested, as is that a report has none of this otherwise.
+- No search runs inside a write, or outside one of the slots in src/search_slots.stet.
+
 The proofs stop at the values that a handler is given and replies with. They take the word of Stet's
 libraries for HTTP, JSON and the store. A request that repeats an idempotency key gets its first
 reply if that was within 1 MiB, and its verdicts may since have changed.
 
 ### Only tested
 - Steps, replays and reports against a second, separate model, on random games. The steps include
-  patterns of every length, every symbol and the largest boards.
+  patterns of every length, every symbol and the largest boards. Searches against playing every
+  string in that model.
 - That each route passes its request to the proved code and sends the answer. Reading and writing
   JSON, and validating rulesets.
 - Who may call each route, and that no reply to an outsider depends on the rules or the levels.
 - Simultaneous writers, even of slow levels, and crashes and disk faults while publishing or while a
-  new build starts.
-- That the largest rulesets, levels and reports fit the server's limits.
+  new build starts. The same for a repair, and edits during its search.
+- That saves and logins go on while many searches are running.
+- That the largest rulesets, levels, searches and reports fit the server's limits.
 - That a request that passes its time limit saves nothing. test/time_limit.stet does that for a
-  level. The script for a rule change takes 10 minutes, so it's run by hand:
+  level, and test/search_crowd.stet for solving and repairing. The script for a rule change takes 10
+  minutes, so it's run by hand, as is slow/search_time_limit.stet for a preview's searches:
 
       stet build && stet build slow/rule_change_time_limit.stet --dev -o tmp/slow
       (TOP=$PWD; cd "$(mktemp -d)" &&
