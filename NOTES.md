@@ -1,11 +1,11 @@
 # Notes
 
 ## Open questions about the spec
-- **May a search wait for other searches?** Here it may, since a crowd of them would hold up saves.
-  So a quick search can wait behind long ones, and even run out of time there.
-- **Should a preview that runs out of time report what it has?** Here it gets only a 5xx, as the
-  ticket says. It searches every playable level twice, so about 300 large, open levels are enough
-  for that at the default limit. A lower `board_limit` is the only way round it.
+- **What should the deleted list show for a level that's too slow to replay?** Rule 1 covers that
+  list, so it replays its levels under the current rules. If a level was deleted because it held up
+  a rule change, a page that reaches it may then get only a 5xx, until it's gone for good or the
+  rules change again. The others can still be restored by id. To list it, the form would have to
+  allow a level with no verdict.
 
 ## Rules that must always hold
 1. A level is marked playable only if its stored solution wins under the current rules, as the
@@ -26,6 +26,10 @@
 8. A repair changes only one level's solution and verdict. It never replaces a winning solution, or
    undoes anyone's edit.
 9. Solving and previewing save nothing.
+10. A restored level has the id, title, grid, solution and author that it had when it was deleted.
+    Restoring changes no other level.
+11. No level is in both lists. A deleted level is lost only when it's the one deleted longest ago of
+    101, and never by a crash or a refused request.
 
 ## Other rules
 - One server has one set of rules, for one studio.
@@ -37,7 +41,8 @@
 - "Behaves differently" compares the board and the status that each move ends with, so another route
   through a chain reaction to the same board is no difference.
 - Only each chain reaction has a limit on its work, and a whole level has none. Once the stored
-  levels take over 10 minutes to replay, no rule change goes through until some are deleted.
+  levels take over 10 minutes to replay, no rule change goes through until some are deleted. No
+  preview, publishing or new build replays a deleted level.
 - No report is kept. A lead who loses the reply to a publishing can repeat its idempotency key, but
   a reply of over 1 MiB (about 400 large levels) is then 409 `already_done`.
 - A level whose solution doesn't win, or whose grid has an unknown tile, is still stored, as not
@@ -51,20 +56,27 @@
 - Publishing reports on the levels as they are then, which may differ from an earlier preview.
 - Earlier versions of the rules and of a level aren't kept. Of two edits to a level, the later wins.
 - Saving, replaying, solving or repairing one level may take 30 s, and a preview or a publishing 10
-  minutes. Past that the request gets a 5xx and saves nothing, so a machine's speed never decides a
-  verdict or a search's result. A save that has begun is waited for, however slow the disk is.
+  minutes. So may the deleted list and a restore, since a rule change can leave a level that takes
+  over 30 s. Past that the request gets a 5xx and saves nothing, so a machine's speed never decides
+  a verdict or a search's result. A save that has begun is waited for, however slow the disk is.
+- A preview that runs out of time gets only a 5xx, and reports nothing of what it had found.
 - A search doesn't hold up other people's saves or logins. One request for each core, and at least
-  two, may search at once. The others wait, which counts toward their time limit. For a repair, the
-  wait also counts as part of its search.
+  two, may search at once. The others wait, which counts toward their time limit, so a quick search
+  can run out of time behind long ones. For a repair, the wait also counts as part of its search.
 - A repair gets 409 `changed` whatever its search found, if the level is no longer as it was, even
   in its title, or if any rules were published, even the same ones. An edit that leaves the level
-  just as it was is no change.
+  just as it was is no change, and nor is deleting and restoring it.
 - `search` is exactly `true` or `false`. A bad `board_limit` on a preview gets 400 even without
   `search=true`. Publishing ignores both.
 - A level that's in both `broken` and `won_early` has its `search` only in `broken`.
 - Publishing ends by replaying the levels that were saved while it ran. A level that's submitted or
   revised then waits for it, and is played again under the new rules. Both count toward its 30 s.
-  A repair waits too, and then gets 409 `changed`.
+  A restore does the same. A repair waits too, and then gets 409 `changed`.
+- The deleted list and a restore give a level's verdict under the current rules, which may not be
+  the one that it had when it was deleted.
+- `deleted` is exactly `true` or `false`. One list's `next` gets the first page of the other.
+- "Deleted longest ago" goes by the order of each level's latest deletion, and not by the clock.
+  Anyone's deletion may push out anyone's level.
 - When a different build starts, it replays every level before it listens, with no time limit. It
   corrects their verdicts with no report or new version, and doesn't start if it can't save them.
 - A lead can give roles up to lead, but only to those below them, so it takes the admin to demote a
