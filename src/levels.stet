@@ -150,6 +150,7 @@ fn revise(author: Author, request: Request, id: Str, submission: Submission) -> 
 fn delete(author: Author, request: Request, id: Str) -> Response {
   database.write(request, author.caller, (state, tx) => {
     _ = level_to_change(state, tx, id)
+    tx.allow_when_full()  // It adds a row, but only in place of the one that it removes.
     state.remove_level(id)
     http.empty(204)
   })

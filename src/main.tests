@@ -871,6 +871,34 @@ test "a preview refuses a bad search or limit, and another version" with scenari
   })
 }
 
+test "a deleted level is kept, but is out of the way" with scenarios {
+  with_server(() => {
+    Example { lee, ann, pit, detour, .. } = open_example()
+    path = "/levels/{pit}"
+    expect ann.delete(path).status() == 204 and stored_rows("deleted").size == 1
+    for reply in [
+      ann.get(path),
+      ann.get("{path}/replay"),
+      ann.get("{path}/solve"),
+      repair(ann, pit),
+      ann.put(path, level("Pit", "@G", "R")),
+      ann.delete(path),
+    ] {
+      expect reply.status() == 404
+    }
+
+    for reply in [
+      preview(lee, heavy_example_rules(), ""),
+      preview(lee, heavy_example_rules(), "search=true"),
+      lee.put("/rules", proposal(1, heavy_example_rules())),
+    ] {
+      expect reply.int_at("report.levels_replayed") == 2 and not reply.contains(pit)
+      expect reply.int_at("report.broken.size") == 1
+        and reply.text_at("report.broken.0.id") == detour
+    }
+  })
+}
+
 // The next two tests find each route by themselves, starting from these people and requests.
 fn set_up_team(name: Str) -> Customer {
   admin = hire("{name}-admin", "admin")

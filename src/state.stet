@@ -12,6 +12,18 @@ pub type Title = Text where 1 <= it.char_count() <= 200
 // `author` is the id of the member who submitted it, and `verdict` is under the current rules.
 pub data Level { title: Title, author: Text, puzzle: Puzzle, verdict: Verdict }
 
+// A level that can still be restored. It has no verdict, so a change of rules needn't replay it.
+// `deletion` is how many deletions came before its own.
+pub data DeletedLevel { title: Title, author: Text, puzzle: Puzzle, deletion: Int }
+
+pub fn DeletedLevel.with_verdict(self, verdict: Verdict) -> Level {
+  Level { title: @title, author: @author, puzzle: @puzzle, verdict }
+}
+
+fn DeletedLevel.is_copy_of(self, level: Level) -> Bool { @with_verdict(level.verdict) == level }
+
+const max_deleted = 100
+
 // `version` counts the rulesets that have been published. `judged_by` is the id of the build that
 // worked out the verdicts, if that's known.
 pub type State {
@@ -19,6 +31,8 @@ pub type State {
   pub readonly ruleset: Ruleset = Ruleset.empty(),
   pub readonly levels: store.Table<Text, Level> = store.Table(),
   pub readonly judged_by: Int? = none,
+  pub readonly deleted: store.Table<Text, DeletedLevel> = store.Table(),
+  pub readonly deletion_count: Int = 0,
 }
 
 pub State is store.Tables
@@ -47,10 +61,20 @@ pub fn State.save_level(edit self, id: Str, title: Title, author: Str, played: P
   @levels.put(id, level)
 }
 
+// Moves a level among the deleted. If that makes one too many, the oldest is gone for good.
 pub fn State.remove_level(edit self, id: Str) {
   claim @levels.row(id) is none and @has_other_levels_of(old self, id)
 
+  Level { title, author, puzzle, .. } = @levels.get(id) else panic("only a stored level is deleted")
+  if @deleted.size() >= max_deleted { @deleted.remove(@deleted_longest_ago()) }
   @levels.remove(id)
+  @deleted.insert(id, DeletedLevel { title, author, puzzle, deletion: @deletion_count })
+  @deletion_count += 1
+}
+
+fn State.deleted_longest_ago(self) -> Text {
+  rows = @deleted.all().to_list()
+  (rows.min_by(((_, level)) => level.deletion) else panic("some levels are deleted")).0
 }
 
 // Every level but this one is just as it was in `earlier`.
@@ -130,12 +154,19 @@ pub fn State.judge_again(edit self, build: Int?) {
   @judged_by = build
 }
 
+fn State.is_in_one_list(self, id: Str) -> Bool { @levels.has(id) != @deleted.has(id) }
+
+// It keeps 100 levels that were all deleted after this one.
+fn State.has_no_room_for(self, lost: DeletedLevel) -> Bool {
+  @deleted.size() == 100 and @deleted.all().values().all(kept => lost.deletion < kept.deletion)
+}
+
 pub State is saved_state.Stored {
   keeps_members = true
 
   fn rules(before: State, after: State, edit tx: Tx) {
     // A new field won't compile until it's listed here.
-    State { version, ruleset, levels, judged_by } = after
+    State { version, ruleset, levels, judged_by, deleted, deletion_count } = after
 
     if version != before.version or ruleset != before.ruleset {
       tx.guard_rule("only a lead changes the rules", tx.role >= Role.lead.rank)
@@ -172,6 +203,23 @@ pub State is saved_state.Stored {
       levels.size() <= 5_000,
       message: "The workshop already has 5,000 levels.",
     )
+
+    is_in_one_list = levels.all_changes(before.levels, (id, _, _) => after.is_in_one_list(id))
+    tx.guard_rule("a level that's saved or deleted is in just one list", is_in_one_list)
+
+    is_kept = deleted.all_changes(before.deleted, (id, old_row, new_row) => {
+      match (old_row, new_row) {
+        (none, some(kept)) => kept.deletion == before.deletion_count < deletion_count
+          and before.levels.get(id) is some(level)
+          and kept.is_copy_of(level)
+          and not levels.has(id)
+        (some(lost), none) => after.has_no_room_for(lost)
+        else => false
+      }
+    })
+
+    tx.guard_rule("a deleted level is kept as it was, until its room is needed", is_kept)
+    tx.guard_rule("at most 100 deleted levels are kept", deleted.size() <= 100)
 
     // package.stet keeps routes from skipping this proof.
     if not tx.skips_proof {

@@ -10,6 +10,10 @@ fn add_level(edit state: State, id: Str, author: Str) {
 fn is_allowed(user_id: Str, role: Role, make_edit: fn(edit State)) -> Bool {
   var before = State {}
   add_level(edit before, "first", "ann")
+  is_allowed_from(before, user_id, role, make_edit)
+}
+
+fn is_allowed_from(before: State, user_id: Str, role: Role, make_edit: fn(edit State)) -> Bool {
   var after = copy before, tx = saved_state.fake_tx(user_id, Moment.epoch(), role.rank)
   make_edit(edit after)
   saved_state.run_rules(before, after, edit tx)
@@ -77,5 +81,61 @@ test "the server may correct a verdict, but not otherwise change a level" {
   expect not is_allowed("", :outsider, state => add_level(edit state, "second", ""))
   expect not is_allowed("", :outsider, state => {
     _ = state.levels.update("first", level => { level.title = "Run" })
+  })
+}
+
+// Ann has the level "first". Bo has deleted this many of his, counting down to "1", so that the one
+// deleted longest ago doesn't have the first id.
+fn with_deleted(count: Int) -> State {
+  var state = State {}
+  add_level(edit state, "first", "ann")
+  for i in reverse 1..=count {
+    add_level(edit state, "{i}", "bo")
+    state.remove_level("{i}")
+  }
+
+  state
+}
+
+test "the last 100 levels to be deleted are kept" {
+  count = each(1, 99, 100, 101, 250)
+  state = with_deleted(count)
+  expect state.levels.size() == 1 and state.deleted.size() == min(count, 100)
+  for i in 1..=count { expect state.deleted.has("{i}") == (i <= 100) }
+}
+
+test "anyone's deletion may push out the level that was deleted longest ago" {
+  expect is_allowed_from(with_deleted(100), "ann", :author, state => state.remove_level("first"))
+}
+
+test "not even a lead loses, alters or makes up a deleted level" {
+  before = with_deleted(each(2, 100))
+  sample = before.deleted.get("1") else panic("it's deleted")
+  fault = each(0..7)
+  expect not is_allowed_from(before, "lee", :lead, state => match fault {
+    0 => state.levels.remove("first")
+    1 => state.deleted.remove("2")
+    2 => state.deleted.put("1", DeletedLevel { ..sample, title: "Run" })
+    3 => state.deleted.put("new", sample)
+    4 => add_level(edit state, "1", "lee")
+    5 => {
+      state.remove_level("first")
+      _ = state.deleted.update("first", level => { level.title = "Run" })
+    }
+    else => {
+      state.remove_level("first")
+      _ = state.deleted.update("first", level => { level.deletion = 0 })
+    }
+  })
+}
+
+test "a deletion has to make room, and only by losing the oldest" {
+  before = with_deleted(100)
+  oldest = before.deleted.get("100") else panic("it's deleted")
+  loses_another = each(false, true)
+  expect not is_allowed_from(before, "lee", :lead, state => {
+    state.remove_level("first")
+    state.deleted.put("100", oldest)
+    if loses_another { state.deleted.remove("99") }
   })
 }
