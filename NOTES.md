@@ -2,10 +2,10 @@
 
 ## Open questions about the spec
 - **What should the deleted list show for a level that's too slow to replay?** Rule 1 covers that
-  list, so it replays its levels under the current rules. If a level was deleted because it held up
-  a rule change, a page that reaches it may then get only a 5xx, until it's gone for good or the
-  rules change again. The others can still be restored by id. To list it, the form would have to
-  allow a level with no verdict.
+  list, so a page replays its levels under the current rules, and gets only a 5xx after 30 s. A
+  lower `limit` helps, but not past a level that takes that long alone, such as one that was deleted
+  because it held up a rule change. Levels can still be restored by id. To list such a level, the
+  form would have to allow one with no verdict.
 
 ## Rules that must always hold
 1. A level is marked playable only if its stored solution wins under the current rules, as the
@@ -56,9 +56,10 @@
 - Publishing reports on the levels as they are then, which may differ from an earlier preview.
 - Earlier versions of the rules and of a level aren't kept. Of two edits to a level, the later wins.
 - Saving, replaying, solving or repairing one level may take 30 s, and a preview or a publishing 10
-  minutes. So may the deleted list and a restore, since a rule change can leave a level that takes
-  over 30 s. Past that the request gets a 5xx and saves nothing, so a machine's speed never decides
-  a verdict or a search's result. A save that has begun is waited for, however slow the disk is.
+  minutes. A page of the deleted list may take 30 s. A restore may take 10 minutes, since a rule
+  change can leave a level that takes over 30 s. Past that the request gets a 5xx and saves nothing,
+  so a machine's speed never decides a verdict or a search's result. A save that has begun is waited
+  for, however slow the disk is.
 - A preview that runs out of time gets only a 5xx, and reports nothing of what it had found.
 - A search doesn't hold up other people's saves or logins. One request for each core, and at least
   two, may search at once. The others wait, which counts toward their time limit, so a quick search

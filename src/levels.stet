@@ -6,6 +6,7 @@ import server/saved_state { Tx }
 import server/verbs { Verbs }
 import ./access { Author }
 import ./board { Board, Puzzle }
+import ./flag { Flag }
 import ./paging { PageSize }
 import ./prepared { Playthrough }
 import ./replay
@@ -79,13 +80,24 @@ pub fn stored_level(state: State, id: Str) -> LevelView {
 }
 
 // `playable` keeps only the levels that are, or aren't.
-data Search is http.Query { from: Text = "", limit: PageSize = 50, playable: Bool? }
+data Search is http.Query {
+  from: Text = "",
+  limit: PageSize = 50,
+  playable: Bool?,
+  deleted: Flag = "false",
+}
+
+fn Search.wants(self, level: Level) -> Bool {
+  @playable is none or @playable == level.verdict.is_playable()
+}
 
 data LevelPage { rules_version: Int, levels: List<LevelView>, next: Text? }
 LevelPage is Json { writes_null = true }
 
 fn list(_: Author, request: Request, search: Search) -> LevelPage {
-  database.read(request, state => stored_page(state, search))
+  database.read(request, state => {
+    if search.deleted == "true" { deleted_page(state, search) } else { stored_page(state, search) }
+  })
 }
 
 fn stored_page(state: State, search: Search) -> LevelPage {
@@ -96,7 +108,25 @@ fn stored_page(state: State, search: Search) -> LevelPage {
   }
 
   page = state.levels.all().page(search.from, search.limit, (id, level) => {
-    if search.playable is some(wanted) and level.verdict.is_playable() != wanted { return none }
+    if not search.wants(level) { return none }
+    (id, level)
+  })
+
+  levels = page.items.map(((id, level)) => LevelView(id, level))
+  LevelPage { rules_version: state.version, levels, next: page.next }
+}
+
+// Deleted levels have no stored verdicts, so this replays each one that it looks at.
+fn deleted_page(state: State, search: Search) -> LevelPage {
+  claim result.rules_version == state.version
+  claim every view in result.levels {
+    view.is_deleted_in(state)
+      and if search.playable is some(wanted) { view.verdict.playable == wanted }
+  }
+
+  page = state.deleted.all().page(search.from, search.limit, (id, kept) => {
+    level = kept.with_verdict(replay.judge(state.ruleset, kept.puzzle))
+    if not search.wants(level) { return none }
     (id, level)
   })
 

@@ -27,6 +27,7 @@ import ./views
 claim never uses views.VerdictView.new except [
   levels.stored_level,
   levels.stored_page,
+  levels.deleted_page,
   levels.stored_replay,
   report.Report.new,
 ]

@@ -353,17 +353,24 @@ test "a list's pages have each level that it asks for, once" (wins: [Bool; 9]) w
   with_server(() => {
     (_, ann) = open_studio()
     ids = wins.map(is_won => submit(ann, "Level", "@G", if is_won { "R" } else { "L" }))
-    for filter in ["", "true", "false"] {
-      var wanted = List<Text>()
-      for i, id in ids {
-        if filter == "" or filter == "{wins[i]}" { wanted.push(id) }
-      }
+    for deleted in ["", "&deleted=true"] {
+      if deleted != "" { delete_all(ann, ids.reversed()) }
+      for filter in ["", "true", "false"] {
+        var wanted = List<Text>()
+        for i, id in ids {
+          if filter == "" or filter == "{wins[i]}" { wanted.push(id) }
+        }
 
-      for limit in 1..=4 {
-        expect listed_ids(ann, "limit={limit}&playable={filter}") == wanted
+        for limit in 1..=4 {
+          expect listed_ids(ann, "limit={limit}&playable={filter}{deleted}") == wanted
+        }
       }
     }
   })
+}
+
+fn delete_all(client: TestClient, ids: [Text]) {
+  for id in ids { expect client.delete("/levels/{id}").status() == 204 }
 }
 
 fn listed_ids(client: TestClient, query: Str) -> List<Text> {
@@ -899,6 +906,48 @@ test "a deleted level is kept, but is out of the way" with scenarios {
   })
 }
 
+fn deleted_ids(client: TestClient) -> List<Text> { listed_ids(client, "deleted=true") }
+
+test "deleted levels are listed as the others are" with scenarios {
+  with_server(() => {
+    Example { ann, pit, detour, wall, .. } = open_example()
+    stuck = submit(ann, "Stuck", "@#G", "R")
+    delete_all(ann, [stuck, wall, pit])
+    expect deleted_ids(ann) == [pit, wall, stuck]
+    expect listed_ids(ann, "deleted=true&playable=false") == [stuck]
+
+    first = ann.get("/levels?deleted=true&limit=2")
+    expect first.int_at("levels.size") == 2
+    expect first.text_at("levels.0.id") == pit and first.text_at("levels.1.id") == wall
+
+    second = ann.get("/levels?deleted=true&limit=2&from={first.text_at("next")}")
+    expect second.text_at("levels.0.id") == stuck and second.json_at("next") == "null"
+    expect listed_ids(ann, "deleted=false") == [detour] and listed_ids(ann, "") == [detour]
+    expect ann.get("/levels?from={first.text_at("next")}").text_at("levels.0.id") == detour
+    for value in ["maybe", "", "1", "TRUE"] {
+      expect ann.get("/levels?deleted={value}").status() == 400
+    }
+  })
+}
+
+test "the deleted list has verdicts under the current rules" with scenarios {
+  with_server(() => {
+    Example { lee, ann, pit, detour, wall } = open_broken_example()
+    shown = ann.get("/levels").body
+    delete_all(ann, [pit, detour, wall])
+    expect ann.get("/levels?deleted=true").body == shown
+
+    for version, (ruleset, unplayable) in [(example_rules(), 0), (heavy_example_rules(), 2)] {
+      expect lee.put("/rules", proposal(2 + version, ruleset)).status() == 200
+      expect listed_ids(ann, "deleted=true&playable=false") == [pit, detour][..unplayable]
+      expect listed_ids(ann, "deleted=true&playable=true") == [pit, detour, wall][unplayable..]
+    }
+
+    expect ann.get("/levels?deleted=true").body
+      == shown.replace(`"rules_version":2`, `"rules_version":4`)
+  })
+}
+
 // The next two tests find each route by themselves, starting from these people and requests.
 fn set_up_team(name: Str) -> Customer {
   admin = hire("{name}-admin", "admin")
@@ -921,6 +970,8 @@ fn set_up_team(name: Str) -> Customer {
   expect solve(author, "@.G", "board_limit=9").status() == 200
   expect repair(author, submit(author, "{name}'s draft", "@G", "L")).status() == 200
   _ = submit(author, "{name}'s lost level", "@#G", "R")
+  delete_all(author, [submit(author, "{name}'s deleted level", "@G", "R")])
+  expect author.get("/levels?deleted=true").status() == 200
   Customer {
     people: [admin, lead, author],
     refused: [

@@ -5,6 +5,7 @@ import server/http { Request, Response }
 import server/saved_state
 import server/verbs { Verbs }
 import ./access { Author, Lead }
+import ./flag { Flag }
 import ./prepared { Trial }
 import ./report { Report }
 import ./ruleset { Ruleset }
@@ -53,9 +54,6 @@ fn Proposal.check_based_on(self, current_version: Int) {
 
 // `version` is the one that's now in force.
 data Answer is Json { version: Int, report: Report }
-
-// A Bool would also take other spellings, such as 1.
-type Flag = Text where it == "true" or it == "false", "must be true or false"
 
 data Searching is http.Query {
   search: Flag = "false",

@@ -1,7 +1,7 @@
 // How levels, their verdicts and searches look in replies.
 import json { Json }
 import ./board { Puzzle }
-import ./replay { Frame, Status, Verdict, wins_at }
+import ./replay { Frame, judge, Status, Verdict, wins_at }
 import ./solver { Finding }
 import ./state { Level, State }
 
@@ -55,14 +55,27 @@ pub data LevelView is Json {
   verdict: VerdictView,
 }
 
-// It shows the level that's stored under its id, with that level's stored verdict.
-pub spec fn LevelView.is_stored_in(self, state: State) -> Bool {
-  state.levels.row(@id) is some(level)
-    and @title == level.title
+spec fn LevelView.shows(self, level: Level) -> Bool {
+  @title == level.title
     and @author == level.author
     and @grid == level.puzzle.start.rows()
     and @solution == board.format_moves(level.puzzle.solution)
     and @verdict.shows(level.verdict, level.puzzle)
+}
+
+// It shows the level that's stored under its id, with that level's stored verdict.
+pub spec fn LevelView.is_stored_in(self, state: State) -> Bool {
+  state.levels.row(@id) is some(level) and @shows(level)
+}
+
+// It shows the deleted level that has its id, with the verdict that a replay would give now.
+pub spec fn LevelView.is_deleted_in(self, state: State) -> Bool {
+  state.deleted.row(@id) is some(kept) and @shows(Level {
+    title: kept.title,
+    author: kept.author,
+    puzzle: kept.puzzle,
+    verdict: judge(state.ruleset, kept.puzzle),
+  })
 }
 
 pub fn LevelView.new(id: Str, level: Level) -> LevelView {
