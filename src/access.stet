@@ -24,7 +24,7 @@ pub type Author = verbs.HasRole<Text, 1>
 // A caller who is at least a lead designer. main.stet makes that the role for staff.
 pub type Lead = http.Staff<Text>
 
-// Whether the member who is making this change may edit or delete a level by this author.
+// Whether the member who is making this change may edit, delete or restore this author's levels.
 pub fn may_change_level(tx: Tx, author_id: Str) -> Bool {
   is_author_or_lead(tx.user_id, tx.role, author_id)
 }

@@ -160,11 +160,12 @@ fn stored_replay(state: State, id: Str) -> ReplayView {
 
 pub fn level_to_change(state: State, tx: Tx, id: Str) -> Level {
   level = error.found(state.levels.get(id))
-  if not access.may_change_level(tx, level.author) {
-    fail error.forbidden("only its author or a lead can change a level", code: "not_yours")
-  }
-
+  if not access.may_change_level(tx, level.author) { fail not_yours() }
   level
+}
+
+pub fn not_yours() -> error.Error {
+  error.forbidden("only its author or a lead can change a level", code: "not_yours")
 }
 
 fn revise(author: Author, request: Request, id: Str, submission: Submission) -> Response {

@@ -14,6 +14,7 @@ import ./accounts
 import ./levels
 import ./replay
 import ./report
+import ./restoring
 import ./rule_changes
 import ./search_slots { SearchSlots }
 import ./solver
@@ -54,6 +55,7 @@ fn add_routes(edit router: http.Router<Text>) {
   accounts.add_routes(edit router)
   rule_changes.add_routes(edit router)
   levels.add_routes(edit router)
+  restoring.add_routes(edit router)
   solving.add_routes(edit router)
   router.health("/healthz", () => true)
 }

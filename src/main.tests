@@ -546,7 +546,13 @@ test "nobody outside the studio can tell what's in it, even if they once worked 
       () => lee.post("/levels", level("Finale", "@.G", "RR")),
     )
 
-    for outsider in outsiders { _ = repair(outsider, finale.text_at("id")) }
+    id = finale.text_at("id")
+    for outsider in outsiders { _ = repair(outsider, id) }
+    _ = worlds.secretly(owner: lee, outsiders, () => lee.delete("/levels/{id}"))
+    for outsider in outsiders {
+      _ = outsider.get("/levels?deleted=true")
+      _ = restore(outsider, id)
+    }
   })
 }
 
@@ -948,6 +954,120 @@ test "the deleted list has verdicts under the current rules" with scenarios {
   })
 }
 
+fn restore(client: TestClient, id: Str) -> Reply { client.post("/levels/{id}/restore", "") }
+
+test "a deleted level comes back as it was, in its old place" with scenarios {
+  with_server(() => {
+    Example { ann, pit, detour, wall, .. } = open_example()
+    (shown, listed) = (ann.get("/levels/{detour}").body, ann.get("/levels").body)
+    delete_all(ann, [detour])
+    expect listed_ids(ann, "") == [pit, wall]
+    expect ann.get("/levels?deleted=true").json_at("levels") == "[{shown}]"
+
+    power_loss()
+    start([])
+    reply = restore(ann, detour)
+    expect reply.status() == 200 and reply.body == shown
+    expect listed_ids(ann, "") == [pit, detour, wall] and ann.get("/levels").body == listed
+    expect deleted_ids(ann).is_empty()
+
+    again = restore(ann, detour)
+    expect again.status() == 409 and again.text_at("error") == "not_deleted"
+  })
+}
+
+test "a restored level is judged by the current rules" with scenarios {
+  with_server(() => {
+    Example { lee, ann, detour, .. } = open_example()
+    for i, (ruleset, playable) in [(heavy_example_rules(), false), (example_rules(), true)] {
+      delete_all(ann, [detour])
+      expect lee.put("/rules", proposal(1 + i, ruleset)).status() == 200
+      expect restore(ann, detour).json_at("verdict.playable") == "{playable}"
+      expect is_playable(ann, detour) == playable
+    }
+  })
+}
+
+test "a deleted level doesn't keep another build's verdict" with scenarios {
+  scenarios.run(either_release, settings: admin_settings, () => {
+    (ann, _, losing) = save_lenient_verdicts()
+    start([])
+    expect is_playable(ann, losing)
+    delete_all(ann, [losing])
+    send_sigterm()
+
+    start_build(2, ["GAME=real"])
+    expect listed_ids(ann, "deleted=true&playable=false") == [losing]
+    expect restore(ann, losing).json_at("verdict.playable") == "false"
+  })
+}
+
+test "only its author or a lead restores a level, whoever deleted it" with scenarios {
+  with_server(() => {
+    Example { lee, ann, pit, detour, wall } = open_example()
+    (bo, eve) = (hire("bo", "author"), sign_up("eve"))
+    delete_all(lee, [pit, wall])
+    expect deleted_ids(bo) == [pit, wall]
+    for id in [pit, detour, wall] { expect restore(bo, id).status() == 403 }
+    for (client, status) in [(eve, 403), (anonymous(), 401)] {
+      expect client.get("/levels?deleted=true").status() == status
+      for id in [pit, detour, "nothing"] { expect restore(client, id).status() == status }
+    }
+
+    expect restore(ann, "nothing").status() == 404 and restore(lee, detour).status() == 409
+    expect restore(ann, pit).status() == 200
+    expect restore(lee, wall).text_at("author") == member_id("ann")
+  })
+}
+
+test "a level that's deleted twice comes back as it last was" with scenarios {
+  with_server(() => {
+    Example { ann, wall, .. } = open_example()
+    delete_all(ann, [wall])
+    expect restore(ann, wall).status() == 200
+    expect ann.put("/levels/{wall}", level("Fence", "@#.G ....", "DRRUR")).status() == 200
+    delete_all(ann, [wall])
+    expect deleted_ids(ann) == [wall]
+
+    reply = restore(ann, wall)
+    expect reply.text_at("title") == "Fence" and reply.text_at("solution") == "DRRUR"
+  })
+}
+
+test "the 101st deletion pushes out the level that was deleted longest ago" with scenarios {
+  with_server(() => {
+    Example { ann, pit, wall, .. } = open_example()
+    more = List.filled_by(99, _ => submit(ann, "More", "@G", "R"))
+
+    // Only a level's latest deletion counts.
+    delete_all(ann, [pit])
+    expect restore(ann, pit).status() == 200
+
+    delete_all(ann, [wall, pit] + more[..98])
+    expect deleted_ids(ann) == [pit, wall] + more[..98]
+
+    // Neither a restart nor a refused request changes that.
+    kill()
+    start([])
+    expect hire("bo", "author").delete("/levels/{more[98]}").status() == 403
+    expect ann.delete("/levels/{pit}").status() == 404 and deleted_ids(ann).has(wall)
+
+    delete_all(ann, [more[98]])
+    expect restore(ann, wall).status() == 404 and restore(ann, pit).status() == 200
+    expect deleted_ids(ann) == more
+  })
+}
+
+test "a restore that's sent again with its idempotency key gets the first reply" with scenarios {
+  with_server(() => {
+    Example { ann, pit, .. } = open_example()
+    delete_all(ann, [pit])
+    with_key = ann.with_header("idempotency-key", "k")
+    first = restore(with_key, pit)
+    expect first.status() == 200 and restore(with_key, pit).body == first.body
+  })
+}
+
 // The next two tests find each route by themselves, starting from these people and requests.
 fn set_up_team(name: Str) -> Customer {
   admin = hire("{name}-admin", "admin")
@@ -970,8 +1090,10 @@ fn set_up_team(name: Str) -> Customer {
   expect solve(author, "@.G", "board_limit=9").status() == 200
   expect repair(author, submit(author, "{name}'s draft", "@G", "L")).status() == 200
   _ = submit(author, "{name}'s lost level", "@#G", "R")
-  delete_all(author, [submit(author, "{name}'s deleted level", "@G", "R")])
+  mistake = submit(author, "{name}'s restored level", "@G", "R")
+  delete_all(author, [mistake, submit(author, "{name}'s deleted level", "@G", "R")])
   expect author.get("/levels?deleted=true").status() == 200
+  expect restore(author, mistake).status() == 200
   Customer {
     people: [admin, lead, author],
     refused: [

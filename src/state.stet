@@ -77,6 +77,24 @@ fn State.deleted_longest_ago(self) -> Text {
   (rows.min_by(((_, level)) => level.deletion) else panic("some levels are deleted")).0
 }
 
+// The level is among the deleted, and this is how it plays under the current rules.
+pub fn State.can_restore(self, id: Str, played: Playthrough) -> Bool {
+  @deleted.get(id) is some(kept) and kept.puzzle == played.puzzle and played.is_under(@ruleset)
+}
+
+pub fn State.restore_level(edit self, id: Str, played: Playthrough) {
+  require @can_restore(id, played)
+
+  kept = @deleted.get(id) else panic("the level is among the deleted")
+  @deleted.remove(id)
+  @levels.insert(id, kept.with_verdict(played.verdict_under(@ruleset)))
+}
+
+// This finds a level in either list.
+pub fn State.author_of(self, id: Str) -> Text? {
+  @levels.get(id)?.author else @deleted.get(id)?.author
+}
+
 // Every level but this one is just as it was in `earlier`.
 pub spec fn State.has_other_levels_of(self, earlier: State, id: Str) -> Bool {
   every other: Text {
@@ -174,8 +192,11 @@ pub State is saved_state.Stored {
       proved require kept_version
     }
 
-    true_author =
-      levels.all_new_values(before.levels, level => level.author, id => id == tx.user_id)
+    true_author = levels.all_changes(before.levels, (id, _, new_level) => {
+      level = new_level else return true
+      level.author == (before.author_of(id) else tx.user_id)
+    })
+
     kept_true_author = tx.keeps_rule("a level's author is the member who submitted it", true_author)
     proved require kept_true_author
 
@@ -213,12 +234,15 @@ pub State is saved_state.Stored {
           and before.levels.get(id) is some(level)
           and kept.is_copy_of(level)
           and not levels.has(id)
-        (some(lost), none) => after.has_no_room_for(lost)
+        (some(gone), none) => match levels.get(id) {
+          some(restored) => gone.is_copy_of(restored)
+          none => after.has_no_room_for(gone)
+        }
         else => false
       }
     })
 
-    tx.guard_rule("a deleted level is kept as it was, until its room is needed", is_kept)
+    tx.guard_rule("a deleted level is kept as it was, or lost only to make room", is_kept)
     tx.guard_rule("at most 100 deleted levels are kept", deleted.size() <= 100)
 
     // package.stet keeps routes from skipping this proof.

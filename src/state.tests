@@ -139,3 +139,44 @@ test "a deletion has to make room, and only by losing the oldest" {
     if loses_another { state.deleted.remove("99") }
   })
 }
+
+fn restore(edit state: State, id: Str) {
+  state.restore_level(id, Playthrough(state.ruleset, puzzle("@G", "R")))
+}
+
+test "only its author or a lead restores a level, and only as it was" {
+  before = with_deleted(2)
+  expect is_allowed_from(before, "bo", :author, state => restore(edit state, "1"))
+  expect is_allowed_from(before, "lee", :lead, state => restore(edit state, "1"))
+  for (user_id, role) in [("ann", Role.author), ("bo", :outsider), ("", :outsider)] {
+    expect not is_allowed_from(before, user_id, role, state => restore(edit state, "1"))
+  }
+
+  fault = each(0..3)
+  expect not is_allowed_from(before, "lee", :lead, state => {
+    restore(edit state, "1")
+    _ = state.levels.update("1", level => match fault {
+      0 => level.title = "Run"
+      1 => level.author = "lee"
+      else => level.puzzle = puzzle("@G", "RR")
+    })
+  })
+}
+
+test "a replay for a restore is only good for the level and the rules that it saw" {
+  var state = with_deleted(1)
+  played = Playthrough(state.ruleset, puzzle("@G", "R"))
+  expect state.can_restore("1", played)
+
+  match each(0..3) {
+    0 => state.publish(state.try_rules(mine()))
+    1 => restore(edit state, "1")
+    else => {
+      restore(edit state, "1")
+      state.save_level("1", "Walk", "bo", Playthrough(state.ruleset, puzzle("@G", "L")))
+      state.remove_level("1")
+    }
+  }
+
+  expect not state.can_restore("1", played)
+}

@@ -8,7 +8,8 @@ pub locked port Turns = Semaphore
 
 pub fn new() -> Semaphore { Semaphore.new(1) }
 
-// While `save` runs, no other request adds, revises or repairs a level, or publishes rules.
+// While `save` runs, no other request adds, revises, repairs or restores a level, or publishes
+// rules.
 pub fn in_turn<R: Owned>(save: fn() -> R fails error.Error) -> R {
   semaphore.with_permit(Turns, save) catch tasks.CancelReason(_) {
     fail error.new(503, "the request ended before its turn to save", code: "busy")

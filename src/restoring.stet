@@ -1,0 +1,54 @@
+// The route that brings back a deleted level.
+import error
+import server/http { Request, Response }
+import server/verbs { Verbs }
+import ./access { Author }
+import ./levels
+import ./prepared { Playthrough }
+import ./state { database, State }
+import ./turns
+import ./views { LevelView }
+
+pub fn add_routes(edit router: http.Router<Text>) {
+  // A change of rules can leave a level that takes almost as long to replay as that change may.
+  router.with(http.Options { time_limit: 10m }, group => {
+    group.write("POST /levels/:id/restore", restore)
+  })
+}
+
+// Plays the level, again if it or the rules change meanwhile, and restores it while they can't.
+fn restore(author: Author, request: Request, id: Str) -> Response {
+  claim never uses State.restore_level except [finish_restore]
+
+  loop {
+    played = database.read(request, state => play_deleted(state, author, id))
+    saved = turns.in_turn(() => {
+      if played is some(replayed) and not database.state().can_restore(id, replayed) { return none }
+
+      // Only the write says `not_deleted`, so that a retry with the same idempotency key gets its
+      // first reply.
+      database.write(request, author.caller, (state, tx) => {
+        if not access.may_change_level(tx, error.found(state.author_of(id))) {
+          fail levels.not_yours()
+        }
+
+        http.json_of(200, finish_restore(edit state, id, played))
+      })
+    })
+
+    if saved is some(response) { return response }
+  }
+}
+
+// Returns none if the level isn't among the deleted.
+fn play_deleted(state: State, by: Author, id: Str) -> Playthrough? {
+  kept = try state.deleted.get(id)
+  if not access.may_set_out_to_change_level(by, kept.author) { fail levels.not_yours() }
+  Playthrough(state.ruleset, kept.puzzle)
+}
+
+fn finish_restore(edit state: State, id: Str, played: Playthrough?) -> LevelView {
+  replayed = played else fail error.conflict("the level isn't deleted", code: "not_deleted")
+  state.restore_level(id, replayed)
+  levels.stored_level(state, id)
+}
