@@ -1068,6 +1068,98 @@ test "a restore that's sent again with its idempotency key gets the first reply"
   })
 }
 
+// This runs many times, with the server's tasks in a different order each time.
+test "a restore is right whatever others do at the same time" with scenarios {
+  with_server(() => {
+    Example { lee, ann, pit, detour, wall } = open_example()
+    delete_all(ann, [detour])
+    other = each("restore", "delete", "publish")
+    replies = simulate(only: [], () => tasks.map_index(2, i => {
+      if i == 0 { return restore(ann, detour) }
+      match other {
+        "restore" => restore(lee, detour)
+        "delete" => lee.delete("/levels/{detour}")
+        else => lee.put("/rules", proposal(1, heavy_example_rules()))
+      }
+    }))
+
+    statuses = replies.map(reply => reply.status())
+    match other {
+      "restore" => expect statuses.sorted() == [200, 409]
+      "delete" => expect statuses is [200, 204 | 404]
+      else => {
+        expect statuses == [200, 200] and not is_playable(ann, detour)
+
+        // If Ann was told that it's playable, it's reported as broken.
+        expect replies[1].json_at("report.broken").contains(detour)
+          == (replies[0].json_at("verdict.playable") == "true")
+      }
+    }
+
+    if statuses[1] == 204 {
+      expect listed_ids(ann, "") == [pit, wall] and deleted_ids(ann) == [detour]
+    } else {
+      expect listed_ids(ann, "") == [pit, detour, wall] and deleted_ids(ann).is_empty()
+    }
+  })
+}
+
+// Deletes Pit and then 99 new levels, and returns their ids.
+fn fill_deleted(example: Example) -> List<Text> {
+  more = List.filled_by(99, _ => submit(example.ann, "More", "@G", "R"))
+  delete_all(example.ann, [example.pit] + more)
+  more
+}
+
+// This runs many times, with the server's tasks in a different order each time.
+test "a level that's restored as its room is needed is either back or gone" with scenarios {
+  set_time_limit(5m)
+  with_server(() => {
+    example = open_example()
+    Example { lee, ann, pit, detour, wall } = example
+    more = fill_deleted(example)
+    statuses = simulate(only: [], () => tasks.map_index(2, i => {
+      if i == 0 { restore(ann, pit).status() } else { lee.delete("/levels/{wall}").status() }
+    }))
+
+    expect statuses is [200 | 404, 204] and deleted_ids(ann) == [wall] + more
+    expect listed_ids(ann, "") == if statuses[0] == 200 { [pit, detour] } else { [detour] }
+  })
+}
+
+// This runs many times, with a crash, a power loss or a disk fault at each write in turn.
+test "whatever fails, a deletion and the room that it makes happen together" with scenarios {
+  set_time_limit(5m)
+  with_server(() => {
+    example = open_example()
+    Example { ann, pit, detour, wall, .. } = example
+    more = fill_deleted(example)
+    reply = simulate(() => ann.delete("/levels/{wall}"))
+
+    if reply.end is :status(204) or ann.get("/levels/{wall}").status() == 404 {
+      expect listed_ids(ann, "") == [detour] and deleted_ids(ann) == [wall] + more
+    } else {
+      expect listed_ids(ann, "") == [detour, wall] and deleted_ids(ann) == [pit] + more
+    }
+  })
+}
+
+// This runs many times, with a crash, a power loss or a disk fault at each write in turn.
+test "whatever fails in a restore, the level is in just one list" with scenarios {
+  with_server(() => {
+    Example { ann, pit, detour, wall, .. } = open_example()
+    listed = ann.get("/levels").body
+    delete_all(ann, [detour])
+    reply = simulate(() => restore(ann, detour))
+
+    if reply.end is not :status(200) and not deleted_ids(ann).is_empty() {
+      expect listed_ids(ann, "") == [pit, wall] and restore(ann, detour).status() == 200
+    }
+
+    expect ann.get("/levels").body == listed and deleted_ids(ann).is_empty()
+  })
+}
+
 // The next two tests find each route by themselves, starting from these people and requests.
 fn set_up_team(name: Str) -> Customer {
   admin = hire("{name}-admin", "admin")
