@@ -1058,6 +1058,23 @@ test "the 101st deletion pushes out the level that was deleted longest ago" with
   })
 }
 
+test "a full workshop refuses a restore as it does a new level" with scenarios {
+  set_time_limit(5m)
+  with_server(() => {
+    Example { ann, pit, wall, .. } = open_example()
+    delete_all(ann, [pit])
+    more = level("More", "@G", "R")
+    for _ in 2..5_000 { expect ann.post("/levels", more).status() == 201 }
+
+    (stored, restored) = (ann.post("/levels", more), restore(ann, pit))
+    expect stored.status() == 409 and restored.status() == 409 and restored.body == stored.body
+    expect deleted_ids(ann) == [pit]
+
+    delete_all(ann, [wall])
+    expect restore(ann, pit).status() == 200 and deleted_ids(ann) == [wall]
+  })
+}
+
 test "a restore that's sent again with its idempotency key gets the first reply" with scenarios {
   with_server(() => {
     Example { ann, pit, .. } = open_example()

@@ -3,7 +3,8 @@
 import exec
 import json
 import tasks
-import ./workshop { check, Goal, Proposal, Rule, Ruleset, send, start, Submission, Tile }
+import web
+import ./workshop { call, check, Goal, Proposal, Rule, Ruleset, send, start, Submission, Tile }
 
 const max_levels = 5_000
 
@@ -29,6 +30,22 @@ fn level(move: Str) -> Submission {
   var grid: List<Text> = [".@G" + `"`.repeat(29)]
   grid.grow_to(32, `"`.repeat(32))
   Submission { title: "\u{1}".repeat(200), grid, solution: move.repeat(1_000) }
+}
+
+// Deletes one more level than is kept.
+fn delete_and_restore(api: web.Client) {
+  listed = json.parse(api.get("/levels?limit=101").body)
+  ids = listed.at("levels").items().map(shown => copy shown.at("id").text())
+  for id in ids {
+    check(call(api, "DELETE", "/levels/{id}").status == 204, "it's deleted")
+  }
+
+  page = json.parse(api.get("/levels?deleted=true&limit=200").body).at("levels").items().count()
+  check(page == 100, "every deleted level that's kept is listed")
+  for i, id in ids {
+    status = call(api, "POST", "/levels/{id}/restore").status
+    check(status == if i == 0 { 404 } else { 200 }, "all but the first are restored")
+  }
 }
 
 fn main() {
@@ -64,5 +81,6 @@ fn main() {
     }
   }
 
+  delete_and_restore(api)
   check(exec.stop(server, :term, 10s) is :exited(0), "the server stops cleanly")
 }

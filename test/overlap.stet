@@ -5,7 +5,7 @@ import json
 import tasks
 import web
 import ./slow_game { level, proposal }
-import ./workshop { check, Goal, send, start, status_of, Submission }
+import ./workshop { call, check, Goal, send, start, status_of, Submission }
 
 fn count_playable(api: web.Client) -> Int {
   json.parse(api.get("/levels?playable=true").body).at("levels").items().count()
@@ -52,6 +52,19 @@ fn publish_during_saves(api: web.Client, id: Str, moves: Int) {
   check(count_playable(api) == 0, "the levels are judged by the new rules")
 }
 
+// The rules change back while a deleted level is being played under the old ones.
+fn publish_during_restore(api: web.Client, id: Str) {
+  check(call(api, "DELETE", "/levels/{id}").status == 204, "the level is deleted")
+  statuses = tasks.map_index(2, i => {
+    if i == 0 { return call(api, "POST", "/levels/{id}/restore").status }
+    _ = tasks.sleep(300ms)
+    status_of(api, "PUT", "/rules", proposal(4, is_slow: false))
+  })
+
+  check(statuses == [200, 200], "the level is restored, and the rules are saved")
+  check(count_playable(api) == 2, "the restored level is judged by the new rules")
+}
+
 fn main() {
   var server = start()
   api = workshop.log_in()
@@ -69,5 +82,9 @@ fn main() {
 
   shrink(api, id)
   publish_during_saves(api, id, moves)
+
+  // With the other level made small, the rules change before the restore's replay ends.
+  shrink(api, json.parse(api.get("/levels").body).at("levels").item(1).at("id").text())
+  publish_during_restore(api, id)
   check(exec.stop(server, :term, 10s) is :exited(0), "the server stops cleanly")
 }
