@@ -48,6 +48,12 @@ fn play_deleted(state: State, by: Author, id: Str) -> Playthrough? {
 }
 
 fn finish_restore(edit state: State, id: Str, played: Playthrough?) -> LevelView {
+  claim succeeds == (played is not none)
+  claim if fails { identical(state, old state) }
+  claim if succeeds {
+    state.has_restored(old state, id) and result.id == id and result.is_stored_in(state)
+  }
+
   replayed = played else fail error.conflict("the level isn't deleted", code: "not_deleted")
   state.restore_level(id, replayed)
   levels.stored_level(state, id)

@@ -50,8 +50,25 @@ pub spec fn State.is_up_to_date(self) -> Bool {
 
 pub proof fn new_state_is_up_to_date() { claim State {}.is_up_to_date() }
 
+// There are at most 100 deleted levels, none is in both lists, and no two share a place in the
+// order of deletions. `State.rules` has each change prove this too.
+pub spec fn State.has_orderly_deletions(self) -> Bool {
+  @deleted.size() <= 100 and every id: Text {
+    if @deleted.row(id) is some(kept) {
+      @levels.row(id) is none and kept.deletion < @deletion_count and every other: Text {
+        if other != id and @deleted.row(other) is some(another) {
+          another.deletion != kept.deletion
+        }
+      }
+    }
+  }
+}
+
+pub proof fn new_state_has_orderly_deletions() { claim State {}.has_orderly_deletions() }
+
 // Adds a level, or replaces the one with this id.
 pub fn State.save_level(edit self, id: Str, title: Title, author: Str, played: Playthrough) {
+  require not @deleted.has(id)
   claim if (old self).is_up_to_date() { @is_up_to_date() }
   claim @levels.row(id) is some(saved)
     and saved == Level { title, author, puzzle: played.puzzle, verdict: saved.verdict }
@@ -64,6 +81,20 @@ pub fn State.save_level(edit self, id: Str, title: Title, author: Str, played: P
 // Moves a level among the deleted. If that makes one too many, the oldest is gone for good.
 pub fn State.remove_level(edit self, id: Str) {
   claim @levels.row(id) is none and @has_other_levels_of(old self, id)
+  claim (old self).levels.row(id) is some(was)
+    and @deleted.row(id) is some(kept)
+    and (kept.title, kept.author, kept.puzzle) == (was.title, was.author, was.puzzle)
+
+  // It's now the latest to be deleted, and it pushes out one level at most.
+  claim if (old self).has_orderly_deletions() {
+    @deleted.size() == min((old self).deleted.size() + 1, 100) and every other: Text {
+      if other != id and @deleted.row(other) is some(earlier) {
+        (old self).deleted.row(other) == earlier
+          and @deleted.row(id) is some(latest)
+          and earlier.deletion < latest.deletion
+      }
+    }
+  }
 
   Level { title, author, puzzle, .. } = @levels.get(id) else panic("only a stored level is deleted")
   if @deleted.size() >= max_deleted { @deleted.remove(@deleted_longest_ago()) }
@@ -84,10 +115,25 @@ pub fn State.can_restore(self, id: Str, played: Playthrough) -> Bool {
 
 pub fn State.restore_level(edit self, id: Str, played: Playthrough) {
   require @can_restore(id, played)
+  claim @has_restored(old self, id)
 
   kept = @deleted.get(id) else panic("the level is among the deleted")
   @deleted.remove(id)
   @levels.insert(id, kept.with_verdict(played.verdict_under(@ruleset)))
+}
+
+// The level is back as it was in `earlier`, with the verdict that a replay gives now. No other
+// level has changed, in either list.
+pub spec fn State.has_restored(self, earlier: State, id: Str) -> Bool {
+  earlier.deleted.row(id) is some(was)
+    and @levels.row(id) is some(now)
+    and (now.title, now.author, now.puzzle) == (was.title, was.author, was.puzzle)
+    and now.verdict == judge(@ruleset, was.puzzle)
+    and @deleted.row(id) is none
+    and @has_other_levels_of(earlier, id)
+    and every other: Text {
+      other == id or @deleted.row(other) == earlier.deleted.row(other)
+    }
 }
 
 // This finds a level in either list.
@@ -194,7 +240,7 @@ pub State is saved_state.Stored {
 
     true_author = levels.all_changes(before.levels, (id, _, new_level) => {
       level = new_level else return true
-      level.author == (before.author_of(id) else tx.user_id)
+      level.author == tx.user_id or level.author == before.author_of(id)
     })
 
     kept_true_author = tx.keeps_rule("a level's author is the member who submitted it", true_author)
@@ -249,6 +295,8 @@ pub State is saved_state.Stored {
     if not tx.skips_proof {
       proved require if before.is_up_to_date() { after.is_up_to_date() }
       proved require if judged_by != before.judged_by { after.is_up_to_date() }
+      proved require if before.has_orderly_deletions() { after.has_orderly_deletions() }
+      proved require if before.has_orderly_deletions() { is_in_one_list and is_kept }
     }
   }
 }

@@ -117,7 +117,7 @@ test "not even a lead loses, alters or makes up a deleted level" {
     1 => state.deleted.remove("2")
     2 => state.deleted.put("1", DeletedLevel { ..sample, title: "Run" })
     3 => state.deleted.put("new", sample)
-    4 => add_level(edit state, "1", "lee")
+    4 => state.levels.put("1", sample.with_verdict(judge(state.ruleset, sample.puzzle)))
     5 => {
       state.remove_level("first")
       _ = state.deleted.update("first", level => { level.title = "Run" })
