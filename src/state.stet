@@ -103,9 +103,14 @@ pub fn State.remove_level(edit self, id: Str) {
   @deletion_count += 1
 }
 
+// This copies no levels, since a deletion has to work when memory is short.
 fn State.deleted_longest_ago(self) -> Text {
-  rows = @deleted.all().to_list()
-  (rows.min_by(((_, level)) => level.deletion) else panic("some levels are deleted")).0
+  ids = @deleted.keys_in(:all)
+  ids.min_by(id => @deletion_of(id)) else panic("some levels are deleted")
+}
+
+fn State.deletion_of(self, id: Str) -> Int {
+  (@deleted.get(id) else panic("the id came from this table")).deletion
 }
 
 // The level is among the deleted, and this is how it plays under the current rules.
@@ -222,7 +227,7 @@ fn State.is_in_one_list(self, id: Str) -> Bool { @levels.has(id) != @deleted.has
 
 // It keeps 100 levels that were all deleted after this one.
 fn State.has_no_room_for(self, lost: DeletedLevel) -> Bool {
-  @deleted.size() == 100 and @deleted.all().values().all(kept => lost.deletion < kept.deletion)
+  @deleted.size() == 100 and @deleted.all().all(row => lost.deletion < row.value().deletion)
 }
 
 pub State is saved_state.Stored {
