@@ -94,9 +94,10 @@ members. A stranger can join under a name that looks just like theirs.
 | `POST /rules/preview` | lead | Takes `{version, ruleset}`, returns a report, and saves nothing |
 | `PUT /rules` | lead | The same, but publishes the rules and updates every level's verdict |
 | `POST /levels` | author | Takes `{title, grid, solution}`, and returns the level with its verdict |
-| `GET /levels`, `GET /levels/:id` | author | `?playable=true` or `false` filters the list |
+| `GET /levels`, `GET /levels/:id` | author | `?playable=true` or `false` filters the list, and `?deleted=true` lists the deleted levels instead |
 | `GET /levels/:id/replay` | author | Returns the board at the start and after each move |
 | `PUT /levels/:id`, `DELETE /levels/:id` | its author, or a lead | Replaces or deletes it |
+| `POST /levels/:id/restore` | its author, or a lead | Brings back a deleted level, and returns it |
 | `POST /solve` | author | Takes `{grid}`, searches it, and returns `{rules_version, search}` |
 | `GET /levels/:id/solve` | author | The same, for a stored level's grid |
 | `POST /levels/:id/repair` | its author, or a lead | Searches, saves the solution if one is found, and returns `{level, search}` |
@@ -117,6 +118,15 @@ Their entries have the level's `id`, `title` and `author`, and its searches `bef
 
 A repair gets 409 `already_playable` if the level doesn't need one. It gets 409 `changed` if the
 level or the rules changed during its search, and 404 if the level was deleted.
+
+The last 100 levels to be deleted are kept. They take no part in previews or reports, and don't
+count toward the 5,000. Their ids get 404, except for a restore, which puts a level back in its old
+place in the list. That gets 409 `not_deleted` if the level isn't deleted, 404 if it's gone for
+good, and the same 409 as a new level if the workshop is full. The deleted list and a restore replay
+their levels, so their verdicts are under the current rules. Listing 100 of the largest took 1.5 s
+with 200 rules. A page may take 30 s, and a restore 10 minutes.
+
+Once a level has been deleted, a build from before levels could be restored refuses the data.
 
 The limits are 5,000 levels, 32 by 32 tiles, 1,000 moves, 200 rules, 100 winning conditions and a
 `step_limit` of 10,000. A rule change took 150 s and 165 MB with the first four at their limits.
@@ -154,7 +164,18 @@ One request for each core can search at once, so allow that much memory for each
 - A level in a reply is the stored one, with its stored verdict, so `playable` there means that its
   solution wins. A filtered list has no level of the other kind, and a replay shows the game's
   boards. That a list's pages leave out no level is only tested.
-- Saving or deleting a level changes no other level.
+- Saving or deleting a level changes no other level in the ordinary list.
+
+**Deleting and restoring**
+- Whichever route makes a change, a level that leaves the ordinary list is kept among the deleted,
+  with its id, title, grid, solution and author. It stays that way until it's restored, or 100
+  levels that were deleted after it are kept. No more than 100 are kept, and no level is in both
+  lists. That a new level's id isn't a deleted one's is checked on every save.
+- A restored level has those five as they were, and the verdict that a replay gives now. Restoring
+  changes no other level in either list. That a restore which should go ahead does is only tested.
+- A level in the deleted list is one that's kept, with the verdict that a replay gives now. A
+  filtered list has no level of the other kind. Its order, and that it leaves out no level, are only
+  tested.
 
 **Changing the rules**
 - Each of a report's four lists has exactly the levels that belong in it, once each. Every entry has
@@ -197,12 +218,15 @@ reply if that was within 1 MiB, and its verdicts may since have changed.
   JSON, and validating rulesets.
 - Who may call each route, and that no reply to an outsider depends on the rules or the levels.
 - Simultaneous writers, even of slow levels, and crashes and disk faults while publishing or while a
-  new build starts. The same for a repair, and edits during its search.
+  new build starts. The same for a repair, and edits during its search, and for deleting and
+  restoring.
+- That a deleted level gets 404 from the other routes, and doesn't slow down a rule change.
 - That saves and logins go on while many searches are running.
 - That the largest rulesets, levels, searches and reports fit the server's limits.
 - That a request that passes its time limit saves nothing. test/time_limit.stet does that for a
   level, and test/search_crowd.stet for solving and repairing. The script for a rule change takes 10
-  minutes, so it's run by hand, as is slow/search_time_limit.stet for a preview's searches:
+  minutes, so it's run by hand, as are slow/search_time_limit.stet for a preview's searches, and
+  slow/deleted_time_limit.stet, where the deleted list is stopped at 30 s and a restore isn't:
 
       stet build && stet build slow/rule_change_time_limit.stet --dev -o tmp/slow
       (TOP=$PWD; cd "$(mktemp -d)" &&
@@ -210,7 +234,8 @@ reply if that was within 1 MiB, and its verdicts may since have changed.
 
 ### Checked at run time, on every save
 - Only a lead changes the rules.
-- Only its author or a lead changes a level, except that the server may correct a verdict.
+- Only its author or a lead changes or restores a level, except that the server may correct a
+  verdict. Anyone's deletion may push out the oldest deleted level.
 - There are at most 5,000 levels.
 - The replays that a save uses were of the rules and levels as they are now. If they weren't, the
   request would get 500 and save nothing, even with the current `version`. That taking turns
