@@ -140,82 +140,87 @@ One request for each core can search at once, so allow that much memory for each
 
 ### Proved, for all rules and levels
 
+Three things are left out of every rule below.
+- **That a request goes through.** The proofs say what's saved and shown when it does. That a good
+  request isn't wrongly refused, and has the time and memory that it needs, is only tested.
+- **The routes' own code.** That each route hands the request to the proved code, and sends its
+  answer, is only tested. Stet's libraries for HTTP, JSON and the store are trusted.
+- **Repeats.** A request that repeats an idempotency key gets its first reply, if that was within
+  1 MiB. The verdicts in it may since have changed.
+
 **Playing**
-- A step gives the same board as src/plain_rewrite.stet, which tries each rule at each tile. It
-  never resizes the board, or leaves a tile that wasn't there and that no rule writes. That the
-  plain version does what this page says is for a reader to judge, and is tested. So is the table
-  that both use, of which way each of the four letters moves.
+- A step gives the same board as a plain version that tries each rule at each tile
+  (src/plain_rewrite.stet). That the plain version does what this page says is only tested, and so
+  is which way `U`, `D`, `L` and `R` move.
+- A step never resizes the board, and changes a tile only to one that a rule writes.
 - A replay always ends and never panics. In one build, each of its boards depends only on the rules,
   the grid and the moves up to it.
 - A chain reaction stops at its first repeated board or at the step limit, and otherwise runs until
   it settles. One that was stopped never counts as a win.
 - A verdict says `repeated_board` or `step_limit` just when that stopped a move's chain reaction,
   and `moves_played` is that move. It says `unknown_tile` just when the grid has one.
-- A verdict is playable just when one of the solution's moves is the first to end the game, with a
-  board that meets every winning condition.
+- A level is playable just when one of its solution's moves meets every winning condition, and the
+  game hadn't ended before that move.
 
 **Levels**
 - Every well-formed grid and solution is read as it was written, and no other is accepted.
 - Whichever route makes a change, each stored verdict stays what a replay under the current rules
   gives. A new level's author is the member who submitted it.
-- The server looks for another build's verdicts before it serves anything. If it finds them, it
-  replaces each with what a replay gives now, and changes nothing else about a level or the rules.
-  Telling one build from another is only tested.
+- Before it serves anything, the server replays every level whose verdict came from another build.
+  That changes only verdicts. Telling one build from another is only tested.
 - A level in a reply is the stored one, with its stored verdict, so `playable` there means that its
-  solution wins. A filtered list has no level of the other kind, and a replay shows the game's
-  boards. That a list's pages leave out no level is only tested.
+  solution wins. A replay shows the game's boards.
+- In both the ordinary and the deleted list, every level shown matches the `playable` filter. Each
+  list's order, and that its pages leave out no level, are only tested.
 - Saving or deleting a level changes no other level in the ordinary list.
 
 **Deleting and restoring**
-- Whichever route makes a change, a level that leaves the ordinary list is kept among the deleted,
-  with its id, title, grid, solution and author. It stays that way until it's restored, or 100
-  levels that were deleted after it are kept. No more than 100 are kept, and no level is in both
-  lists. That a new level's id isn't a deleted one's is checked on every save.
-- A restored level has those five as they were, and the verdict that a replay gives now. Restoring
-  changes no other level in either list. That a restore which should go ahead does is only tested.
-- A level in the deleted list is one that's kept, with the verdict that a replay gives now. A
-  filtered list has no level of the other kind. Its order, and that it leaves out no level, are only
-  tested.
+- A deleted level is kept, with its id, title, grid, solution and author, until it's restored or
+  100 more recently deleted levels are kept. No route can change it or lose it sooner.
+- At most 100 deleted levels are kept, and no level is in both lists. That a new level's id isn't a
+  deleted one's is checked on every save.
+- A restored level has the id, title, grid, solution and author that it had, and its verdict under
+  the current rules. Restoring changes no other level in either list.
+- The deleted list shows only levels that are kept, with their verdicts under the current rules.
 
 **Changing the rules**
 - Each of a report's four lists has exactly the levels that belong in it, once each. Every entry has
   the level's true verdicts, its first different move, and the boards after that move.
 - A preview alters nothing. The compiler checks that it can only read the store.
-- Publishing goes ahead just when the proposal's `version` is the current one, and no other route
-  can publish. Every change of rules gets the next version, so rules that a lead hasn't seen are
-  never overwritten. It puts in the proposed rules, and changes only the verdicts of the levels.
-- A preview or a publishing only sets out to replay the levels if its `version` is the current one.
+- Publishing goes ahead only if the proposal's `version` is the current one, and every change of
+  rules gets the next version. So a proposal never overwrites rules that are newer than it.
+- Publishing puts in the proposed rules, and changes nothing about a level but its verdict. No other
+  route can publish.
+- A preview or a publishing replays no levels if its `version` is out of date.
 - No request replays a level while it's writing to the store, where it would hold up logins.
 
 **Searching**
 - A search always ends and never panics. In one build, its result depends only on the rules, the
-  grid and the limit. src/search_spec.stet has the terms that its claims use.
+  grid and the limit.
 - Its solution wins, none is shorter, and none as short comes before it. It says `unsolvable` only if
   no string of up to 1,000 moves wins, and when it gives up, none of `searched_moves` or fewer wins.
   A string wins here just when it would as a level's solution.
-- It gives up only when more than `board_limit` boards are in play, and never considers a length
-  past that. It says `already_won` or `unknown_tile` just when that's so of the starting grid.
-- It has a `runaway` just when a string that it considered has one, and that's the first such string.
+- It gives up only when it has reached more than `board_limit` boards that are still in play, and
+  then tries no longer strings. It says `already_won` or `unknown_tile` just when that's so of the
+  starting grid.
+- Its `runaway` is the first string that it considered whose chain reaction was stopped. It has none
+  only if there was no such string.
 - A reply shows what the search found. Solving alters nothing, and publishing never searches.
-- A repair changes at most one level's solution and verdict. It does so just when its search found a
-  solution, and the level is then playable. It's refused if the level or the rules are no longer as
-  it saw them, and it never replaces a solution that wins. That a repair which should go ahead gets
-  as far as its search is only tested.
+- A repair that goes through saves the solution that its search found, and the level is then
+  playable. It changes nothing else, and nothing at all if it found none.
+- A repair is refused if the level or the rules are no longer as they were when its search began. It
+  never replaces a solution that wins.
 - With `search=true`, each broken level has its search under the proposed rules. `shortcuts` and
   `undecided` have exactly the levels that belong in them, once each, with their true searches. The
-  order of the lists is only tested, as is that a report has none of this otherwise.
-- No search runs inside a write, or outside one of the slots in src/search_slots.stet.
-
-The proofs stop at the values that a handler is given and replies with. They take the word of Stet's
-libraries for HTTP, JSON and the store. A request that repeats an idempotency key gets its first
-reply if that was within 1 MiB, and its verdicts may since have changed.
+  order of the lists is only tested, and so is that other reports have no searches.
+- No search runs while its request is writing to the store, and each first waits for a free slot.
+  That this keeps saves and logins from waiting is only tested.
 
 ### Only tested
 - Steps, replays and reports against a second, separate model, on random games. The steps include
   patterns of every length, every symbol and the largest boards. Searches against playing every
   string in that model.
-- That each route passes its request to the proved code and sends the answer. Reading and writing
-  JSON, and validating rulesets.
+- Reading and writing JSON, and validating rulesets.
 - Who may call each route, and that no reply to an outsider depends on the rules or the levels.
 - Simultaneous writers, even of slow levels, and crashes and disk faults while publishing or while a
   new build starts. The same for a repair, and edits during its search, and for deleting and
