@@ -53,3 +53,59 @@ These were settled earlier, and still happen.
 - A stranger joined as `bоb`, with a Cyrillic `о`, beside `bob`.
 - Repeating the idempotency key of a publishing that reported on 5,000 levels got 409, and no report.
 - Behind five searching previews on four cores, solving `["@G"]` took 25 s of its 30.
+
+## 2027-01-07, at f3549d1
+
+### What was tried
+This looked where the review above didn't, all against the built server. It found two small bugs, and
+no wrong verdict, access hole or panic. The bug above wasn't tried again, and no code has changed.
+- Data from the builds at 970aa28, f3c028c and bc465e4, with its sessions, cursors and idempotency
+  keys, and going back to each. An old build either served the same levels or refused to start.
+- 5,000 levels from a build that plays differently, with the first start killed three times. Every
+  verdict was then corrected, in both lists.
+- A long preview beside steady reads and saves. Logins and saves beside 40 previews, on one core and
+  on four. 200 slow saves or replays at once, and the largest searches in 512 MB.
+- Data that can't grow, is behind a link, has a flipped bit, or is removed or replaced while in use.
+- SIGTERM and a hang-up during a publishing, twin and late repeats of a key, removing an admin,
+  misspelled fields, and odd paths and names.
+
+Both bugs use the rules, *idle rule* and *Long* of the review above.
+
+### Bug: a repeat of a save that went through gets 503, and not its first reply
+README.md says that a request that repeats an idempotency key gets its first reply, if that was
+within 1 MiB. NOTES.md does allow a 5xx after 30 s, but says that the request then saves nothing. So
+a client that lost the first reply is led to think that its saved level wasn't saved.
+
+**After a rule change.** Send `POST /levels` with Long and an `Idempotency-Key`, which gets 201 in
+0.1 s. Publish the rules with 30 idle rules added, which takes a minute. Send the same request again.
+- Right: the first 201, with the level's id, as a repeat got before the publishing.
+- Seen: 503 `unavailable` after 30 s, though the level is stored. A repeated `PUT /levels/:id` did
+  the same.
+
+**Behind searches, with no slow level.** Under the README's rules, store `["@#G"]` with `R`, and
+repair it with a key, which gets 200 and `unsolvable`. Keep every search slot busy for over 30 s, as
+with four previews with `search=true` on four cores, and repeat the repair.
+- Right: the first 200, as a repeat got while the slots were free.
+- Seen: 503 `busy` after 30 s.
+
+### Bug: replacing a deleted level can get 503 after 30 s, and not 404
+Store Long, publish the rules with 30 idle rules added, and delete Long. Send `PUT /levels/:id` with
+its id, and Long as the body.
+- Right: 404. The ticket's case 2 says that replacing a deleted level gets 404, whatever the rules.
+- Seen: 503 `unavailable` after 30 s, which invites a retry that can never work. An id that never
+  existed got the same. Nothing was changed.
+
+### For the owner to decide
+- **An admin can never be removed, and no password can be changed.** Demoting an admin got 403 from
+  another admin, from themselves, and from a new one added by `ADMIN_NAME`. Restarting with another
+  `ADMIN_PASSWORD` left the old one working and the new one refused. So an admin who leaves, or whose
+  password leaks, can change the rules and delete levels for good. Should there be a way out?
+- **A lead can't call off a publishing.** The client hung up after 2 s. The rules went in 55 s later
+  and broke 4,950 levels, and nobody got the report. The earlier rules aren't kept, so undoing it takes
+  the lead's own copy. Should a hang-up cancel it, or the previous rules be kept?
+- **`/healthz` stays 200 while nothing can be saved.** With the data folder or its files replaced by
+  copies, saves got 503 and the check still passed, for the 30 s that it was watched. Just after the
+  folder was swapped, one or two saves got 201 but went to the old folder, so they were missing after
+  a restart. Should README.md say to stop the server before putting back a backup?
+- **The end of a publishing can fail everyone's saves,** as NOTES.md allows. Ten of Long were stored
+  while rules with 3 idle rules were being published. Saving `["@G"]` then got 503 after 30 s.
