@@ -36,7 +36,11 @@ fn member_id(name: Str) -> Text {
 }
 
 fn set_role(by: TestClient, name: Str, role: Str) -> Reply {
-  by.put("/members/{member_id(name)}/role", json.object().put("role", role).finish())
+  set_role_by_id(by, member_id(name), role)
+}
+
+fn set_role_by_id(by: TestClient, id: Str, role: Str) -> Reply {
+  by.put("/members/{id}/role", json.object().put("role", role).finish())
 }
 
 fn hire(name: Str, role: Str) -> TestClient {
@@ -103,14 +107,34 @@ test "nobody gives a role above their own, or changes a superior's" with scenari
   })
 }
 
-test "an admin can make another, who can demote a lead but not an admin" with scenarios {
+test "an admin can make another, who can demote a lead" with scenarios {
   with_server(() => {
     (ada, lee) = (hire("ada", "admin"), hire("lee", "lead"))
     expect set_role(lee, "ada", "outsider").status() == 403
-    expect set_role(ada, "boss", "outsider").status() == 403
     expect set_role(ada, "lee", "author").status() == 204
     expect lee.put("/rules", proposal(0, mine_json)).status() == 403
     expect ada.put("/rules", proposal(0, mine_json)).status() == 200
+  })
+}
+
+test "an admin is removed by another, and a restart doesn't bring them back" with scenarios {
+  with_server(() => {
+    (boss, ann, bob) = (log_in("boss"), hire("ann", "admin"), hire("bob", "lead"))
+    ann_id = member_id("ann")
+    expect set_role(bob, "ann", "outsider").status() == 403
+    expect set_role(ann, "ann", "outsider").status() == 403
+    expect set_role(ann, "boss", "outsider").status() == 204
+    expect boss.get("/rules").status() == 403
+
+    kill()
+    start([])
+    expect boss.get("/rules").status() == 403 and log_in("boss").get("/rules").status() == 403
+
+    // Ann is now the only admin.
+    kill()
+    start(["ADMIN_NAME=chief", "ADMIN_PASSWORD=chief password"])
+    expect set_role_by_id(log_in("chief"), ann_id, "author").status() == 204
+    expect ann.put("/rules", proposal(0, mine_json)).status() == 403
   })
 }
 
