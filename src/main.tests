@@ -138,6 +138,49 @@ test "an admin is removed by another, and a restart doesn't bring them back" wit
   })
 }
 
+table may_set_role(by: Role, from: Role, to: Role) -> Bool {
+  :admin | _                    | _      => true
+  :lead  | _                    | :admin => false
+  :lead  | :outsider or :author | _      => true
+  _      | _                    | _      => false
+}
+
+test "each role changes just the roles that it may, and never its own" with scenarios {
+  with_server(() => {
+    (boss, by, from) = (log_in("boss"), each(Role.all), each(Role.all))
+    (ann, _) = (hire("ann", by.name), sign_up("bo"))
+    (ann_id, bo_id) = (member_id("ann"), member_id("bo"))
+    for to in Role.all {
+      expect set_role_by_id(boss, bo_id, from.name).status() == 204
+      is_allowed = may_set_role(by, from, to)
+      expect set_role_by_id(ann, bo_id, to.name).status() == if is_allowed { 204 } else { 403 }
+      expect set_role_by_id(ann, ann_id, to.name).status() == 403
+
+      listed = boss.get("/members")
+      expect listed.text_at("members.1.role") == by.name
+      expect listed.text_at("members.2.role") == if is_allowed { to.name } else { from.name }
+    }
+  })
+}
+
+// This runs many times, with the server's tasks in a different order each time.
+test "when two admins demote each other at once, one of them stays" with scenarios {
+  with_server(() => {
+    admins = [log_in("boss"), hire("ann", "admin")]
+    (ids, to) = ([member_id("boss"), member_id("ann")], each("outsider", "author", "lead"))
+    statuses = simulate(only: [], () => {
+      tasks.map_index(2, i => set_role_by_id(admins[i], ids[1 - i], to).status())
+    })
+
+    expect statuses.sorted() == [204, 403]
+
+    winner = if statuses[0] == 204 { 0 } else { 1 }
+    listed = admins[winner].get("/members")
+    expect listed.text_at("members.{winner}.role") == "admin"
+    expect listed.text_at("members.{1 - winner}.role") == to
+  })
+}
+
 test "a level is submitted with its solution" with scenarios {
   with_server(() => {
     reply = hire("ann", "author").post("/levels", level("First", "@.G ...", "RR"))
