@@ -30,6 +30,7 @@
     Restoring changes no other level.
 11. No level is in both lists. A deleted level is lost only when it's the one deleted longest ago of
     101, and never by a crash or a refused request.
+12. Only an admin changes an admin's role, and no request leaves the studio without an admin.
 
 ## Other rules
 - One server has one set of rules, for one studio.
@@ -80,6 +81,6 @@
   Anyone's deletion may push out anyone's level.
 - When a different build starts, it replays every level before it listens, with no time limit. It
   corrects their verdicts with no report or new version, and doesn't start if it can't save them.
-- A lead can give roles up to lead, but only to those below them, so it takes the admin to demote a
-  lead. Levels stay when their author loses access.
+- A lead can give roles up to lead, but only to those below them, so it takes an admin to demote a
+  lead. Levels stay when their author loses access, and so do the roles that an admin gave.
 - A title has 1 to 200 characters, a tile's or a rule's name 1 to 80, and a pattern 1 to 32 tiles.

@@ -84,6 +84,15 @@ that are `author`, `lead` and `admin`, and each includes those before it.
 **Leads: give a role by the id that your colleague tells you,** and not by a name in the list of
 members. A stranger can join under a name that looks just like theirs.
 
+Nobody can change their own role, and no password can be changed. **To shut out an account** whose
+owner has left, or whose password has leaked, make it an `outsider`, which also stops the tokens that
+it has. An admin can do that to anyone else, and a restart doesn't give the role back. If it's the
+only admin:
+1. Restart the server with an `ADMIN_NAME` that no account has ever had, and a new `ADMIN_PASSWORD`.
+   Keep others from reaching it until you've finished, since the old admin could demote the new one.
+2. Log in as that new admin, and make the old one an `outsider`.
+3. Look in `GET /members` for any roles that the old admin shouldn't have given, and take them away.
+
 | Route | Who | What |
 |-|-|-|
 | `POST /join`, `POST /login` | anyone | Takes `{name, password}`, and returns a bearer `token` |
@@ -222,6 +231,8 @@ Three things are left out of every rule below.
   string in that model.
 - Reading and writing JSON, and validating rulesets.
 - Who may call each route, and that no reply to an outsider depends on the rules or the levels.
+- Who may change whose role, for every pair of roles, and that one admin is left when two demote
+  each other at once.
 - Simultaneous writers, even of slow levels, and crashes and disk faults while publishing or while a
   new build starts. The same for a repair, and edits during its search, and for deleting and
   restoring.
@@ -238,6 +249,7 @@ Three things are left out of every rule below.
         PROGRAM=$TOP/tmp/main PORT=8099 URL=http://127.0.0.1:8099 "$TOP/tmp/slow")
 
 ### Checked at run time, on every save
+- Nobody changes their own role.
 - Only a lead changes the rules.
 - Only its author or a lead changes or restores a level, except that the server may correct a
   verdict. Anyone's deletion may push out the oldest deleted level.

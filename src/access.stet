@@ -1,6 +1,7 @@
 // Who may do what. Everyone in the studio sees all of its work, so access depends only on roles.
 import json { Json }
 import server/http
+import server/members
 import server/saved_state { Tx }
 import server/verbs
 
@@ -36,6 +37,14 @@ pub fn may_set_out_to_change_level(by: Author, author_id: Str) -> Bool {
 
 fn is_author_or_lead(user_id: Str, rank: Int, author_id: Str) -> Bool {
   rank >= Role.lead.rank or (rank >= Role.author.rank and user_id == author_id)
+}
+
+// An admin may set anyone else's role. Otherwise the library refuses to change an equal's or a
+// superior's, or to give one above the caller's. It also refuses a change whose caller has just
+// been demoted, so whoever demotes an admin is still one afterward.
+pub fn permission_to_set_role(tx: Tx, by: Lead, member_id: Str) -> members.Permission {
+  if tx.role >= Role.admin.rank and member_id != tx.user_id { return members.allowed_by_app() }
+  members.as_staff(by)
 }
 
 // Whether this change is made for no member, as the one at startup is.

@@ -49,10 +49,10 @@ fn list(_: Author, paging: Paging) -> MemberPage {
 
 data NewRole is Json { role: Role }
 
-// The library refuses to change an equal's or a superior's role, or to give one above the caller's.
 fn set_role(lead: Lead, request: Request, id: Str, new: NewRole) -> Response {
   database.write(request, lead, (_, tx) => {
-    members.set_role(edit tx, id, new.role.rank, members.as_staff(lead), database)
+    permission = access.permission_to_set_role(tx, lead, id)
+    members.set_role(edit tx, id, new.role.rank, permission, database)
     http.empty(204)
   })
 }

@@ -237,6 +237,10 @@ pub State is saved_state.Stored {
     // A new field won't compile until it's listed here.
     State { version, ruleset, levels, judged_by, deleted, deletion_count } = after
 
+    // Only an admin can demote another, so this leaves the studio with one.
+    keeps_own_role = tx.members.new_roles().all(new => new.id != tx.user_id)
+    tx.guard_rule("nobody changes their own role", keeps_own_role)
+
     if version != before.version or ruleset != before.ruleset {
       tx.guard_rule("only a lead changes the rules", tx.role >= Role.lead.rank)
       kept_version = tx.keeps_rule("new rules get the next version", version - 1 == before.version)

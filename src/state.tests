@@ -1,5 +1,6 @@
 // These tests break each rule in `State.rules` on purpose. The routes never do, so nothing else
 // would notice if a rule were weakened or removed.
+import server/members
 import ./samples { mine, puzzle }
 
 fn add_level(edit state: State, id: Str, author: Str) {
@@ -18,6 +19,16 @@ fn is_allowed_from(before: State, user_id: Str, role: Role, make_edit: fn(edit S
   make_edit(edit after)
   saved_state.run_rules(before, after, edit tx)
   tx.broken_rule is none
+}
+
+test "not even an admin changes their own role" {
+  var tx = saved_state.fake_tx("ada", Moment.epoch(), Role.admin.rank)
+  id = members.add_account(edit tx, "boss", members.no_password(), database).id
+  is_own = each(false, true)
+  if is_own { saved_state.act_as(edit tx, id) }
+  members.set_role(edit tx, id, Role.lead.rank, members.allowed_by_app(), database)
+  saved_state.run_rules(State {}, State {}, edit tx)
+  expect (tx.broken_rule is none) == not is_own
 }
 
 test "only a lead changes the rules, and they get the next version" {
