@@ -7,6 +7,7 @@ import web
 
 data Login is Json { name: Text, password: Text }
 data Session is Json { token: Text }
+data NewRole is Json { role: Text }
 pub data Submission is Json { title: Text, grid: List<Text>, solution: Text }
 pub data Sketch is Json { grid: List<Text> }
 pub data Tile { name: Text, symbol: Text }
@@ -35,12 +36,43 @@ pub fn start() -> exec.Child {
   server
 }
 
-pub fn log_in() -> web.Client {
+pub fn log_in() -> web.Client { begin_session("/login", admin) }
+
+fn begin_session(path: Url, login: Login) -> web.Client {
   url = settings.url("URL") else panic("URL isn't set")
   var api = web.Client { site: web.site(url), timeout: 15m }
-  token = api.post_json<Session>("/login", json.encode(admin)).token
+  token = api.post_json<Session>(path, json.encode(login)).token
   api.auth = web.bearer_from_secret(copy token, url)
   api
+}
+
+// This client gives up well before the server's limit of 30 s, so each answer has to be prompt.
+pub fn hire_author(boss: web.Client, name: Str) -> web.Client {
+  api = begin_session("/join", Login { name, password: admin.password })
+  set_role(boss, name, "author")
+  web.Client { ..api, timeout: 20s }
+}
+
+pub fn set_role(boss: web.Client, name: Str, role: Str) {
+  listed = json.parse(boss.get("/members").body)
+  for member in listed.at("members").items() {
+    if member.at("name").text() != name { continue }
+    status = status_of(boss, "PUT", "/members/{member.at("id").text()}/role", NewRole { role })
+    check(status == 204, "the role is set")
+  }
+}
+
+pub fn with_key(api: web.Client, key: Str) -> web.Client {
+  web.Client { ..api, headers: [("idempotency-key", key)] }
+}
+
+// Returns the new level's id.
+pub fn store(api: web.Client, level: Submission) -> Text {
+  send(api, "POST", "/levels", level).at("id").text()
+}
+
+pub fn delete(api: web.Client, id: Str) {
+  check(call(api, "DELETE", "/levels/{id}").status == 204, "the level is deleted")
 }
 
 pub fn send<T: Json>(api: web.Client, method: Literal, path: Url, body: T) -> json.Doc {
@@ -55,9 +87,13 @@ pub fn send<T: Json>(api: web.Client, method: Literal, path: Url, body: T) -> js
 
 // Sends a request that may be refused, and returns the reply's status.
 pub fn status_of<T: Json>(api: web.Client, method: Literal, path: Url, body: T) -> Int {
+  reply_to(api, method, path, body).status
+}
+
+pub fn reply_to<T: Json>(api: web.Client, method: Literal, path: Url, body: T) -> web.Response {
   outcome = api.send(path, web.Request { method, body: :json(json.encode(body)) })
   :response(reply) = outcome else panic("the server didn't answer")
-  reply.status
+  reply
 }
 
 // Sends a request that has no body, and may be refused.
