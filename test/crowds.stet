@@ -4,8 +4,8 @@ import error
 import json
 import tasks
 import web
-import ./slow_game { level }
-import ./workshop { check, Sketch }
+import ./slow_game { level, slowed, tiny }
+import ./workshop { check, Sketch, store }
 
 // Whether the request is still waiting after a few seconds. Its client then hangs up.
 fn stalls<T: json.Json>(api: web.Client, method: Literal, path: Url, body: T) -> Bool {
@@ -24,6 +24,33 @@ pub fn behind_searches(api: web.Client, checks: concurrent fn() fails error.Erro
       _ = tasks.sleep(1s)
       check(stalls(api, "POST", "/solve", Sketch { grid: ["@G"] }), "every slot is taken")
       checks() catch e { panic("{e}") }
+    },
+  )
+}
+
+// A publishing holds up every save while `checks` runs, and for minutes more, so the server has to
+// be killed. The rules have to be quick ones, at this version.
+pub fn behind_publishing(
+  boss: web.Client,
+  version: Int,
+  checks: concurrent fn() fails error.Error,
+) {
+  _ = store(boss, level("Seconds", moves: 21))
+  slowest = json.encode(slowed(version, idle_rules: 197))
+  tasks.race(
+    () => {
+      _ = boss.send("/rules", web.Request { method: "PUT", body: :json(slowest) })
+    },
+    () => {
+      _ = tasks.sleep(1s)
+      {
+        // It ends by replaying this level, while other saves wait.
+        _ = store(boss, level("Minutes", moves: 999))
+        while not stalls(boss, "POST", "/levels", tiny("Quick")) { _ = tasks.sleep(1s) }
+        checks()
+      } catch e {
+        panic("{e}")
+      }
     },
   )
 }
