@@ -31,6 +31,7 @@
 11. No level is in both lists. A deleted level is lost only when it's the one deleted longest ago of
     101, and never by a crash or a refused request.
 12. Only an admin changes an admin's role, and no request leaves the studio without an admin.
+13. A repeat of a change that went through changes nothing, and never waits for a replay or a search.
 
 ## Other rules
 - One server has one set of rules, for one studio.
@@ -44,6 +45,9 @@
 - Only each chain reaction has a limit on its work, and a whole level has none. Once the stored
   levels take over 10 minutes to replay, no rule change goes through until some are deleted. No
   preview, publishing or new build replays a deleted level.
+- One member's requests with the same idempotency key go one at a time, so a repeat that comes early
+  waits for its first request to end. That counts toward its time limit. If the first didn't go
+  through, the repeat is then handled as a new request.
 - No report is kept. A lead who loses the reply to a publishing can repeat its idempotency key, but
   a reply of over 1 MiB (about 400 large levels) is then 409 `already_done`.
 - A level whose solution doesn't win, or whose grid has an unknown tile, is still stored, as not

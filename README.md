@@ -115,6 +115,12 @@ only admin:
 Lists take `?limit=` (up to 200) and `?from=`, which is the previous page's `next`. A proposal's
 `version` is the one that it was based on, and it gets 409 if the rules have moved on since.
 
+A change to the levels or the rules may have an `Idempotency-Key` header. For a day after it has gone
+through, the same request with the same key promptly gets the first reply, and changes nothing. It
+gets 409 `already_done` if that reply was over 1 MiB. If the caller has been demoted since, it gets
+403, or 409 `role_lowered` if they may still use the route. Another request with that key gets 409
+`key_reused`.
+
 A report has four lists: `broken` (no longer playable), `won_early` (now won with moves to spare),
 `fixed` (playable again) and `changed` (different in some other way). Each entry has the level's
 verdict `before` and `after`, and its `first_difference`: the move, and the board that each ruleset

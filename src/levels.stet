@@ -9,6 +9,7 @@ import ./board { Board, Puzzle }
 import ./flag { Flag }
 import ./paging { PageSize }
 import ./prepared { Playthrough }
+import ./repeats { unless_repeat }
 import ./replay
 import ./state { database, Level, State, Title }
 import ./turns
@@ -46,22 +47,25 @@ fn Submission.puzzle(self) -> Puzzle {
 // Plays the level, again if the rules change meanwhile, and saves it while they can't.
 fn Submission.play_and_save(
   self,
+  author: Author,
   request: Request,
   save: fn(Playthrough) -> Response fails error.Error,
 ) -> Response {
   puzzle = @puzzle()
-  loop {
-    played = database.read(request, state => Playthrough(state.ruleset, puzzle))
-    saved = turns.in_turn(() => {
-      if played.is_under(database.state().ruleset) { some(save(played)) } else { none }
-    })
+  unless_repeat(request, author.caller, author.caller.id, () => {
+    loop {
+      played = database.read(request, state => Playthrough(state.ruleset, puzzle))
+      saved = turns.in_turn(() => {
+        if played.is_under(database.state().ruleset) { some(save(played)) } else { none }
+      })
 
-    if saved is some(response) { return response }
-  }
+      if saved is some(response) { return response }
+    }
+  })
 }
 
 fn create(author: Author, request: Request, submission: Submission) -> Response {
-  submission.play_and_save(request, played => {
+  submission.play_and_save(author, request, played => {
     database.write(request, author.caller, (state, tx) => {
       id = tx.new_id()
       state.save_level(id, submission.title, tx.user_id, played)
@@ -169,7 +173,7 @@ pub fn not_yours() -> error.Error {
 }
 
 fn revise(author: Author, request: Request, id: Str, submission: Submission) -> Response {
-  submission.play_and_save(request, played => {
+  submission.play_and_save(author, request, played => {
     database.write(request, author.caller, (state, tx) => {
       earlier = level_to_change(state, tx, id)
       state.save_level(id, submission.title, earlier.author, played)

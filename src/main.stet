@@ -12,6 +12,7 @@ import server/saved_state
 import ./access { Role }
 import ./accounts
 import ./levels
+import ./repeats { KeysInUse }
 import ./replay
 import ./report
 import ./restoring
@@ -48,6 +49,25 @@ claim before replay.play inside saved_state.Database.read,
 claim before solver.search inside saved_state.Database.read, http.Request.compute { true }
 claim before solver.search inside search_slots.in_slot { true }
 
+// A repeat never waits for a turn, a replay or a search. The other functions here are for requests
+// that save nothing, and for startup.
+claim before turns.in_turn inside repeats.unless_repeat { true }
+
+claim before replay.play inside repeats.unless_repeat,
+    levels.list,
+    levels.show_replay,
+    rule_changes.preview,
+    upgrade.replay_if_new_build {
+  true
+}
+
+claim before search_slots.in_slot inside repeats.unless_repeat,
+    solving.solve_grid,
+    solving.solve_level,
+    rule_changes.preview {
+  true
+}
+
 // Nothing is served while the verdicts may be another build's.
 claim before http.serve { upgrade.replay_if_new_build returned _ }
 
@@ -76,7 +96,10 @@ fn main() {
 
   // Check the settings first, since opening the data may upgrade it, and that can't be undone.
   http_config.validate(host)
-  with saved_state.Store = database.open(), Turns = turns.new(), SearchSlots = search_slots.new() {
+  with saved_state.Store = database.open(),
+      Turns = turns.new(),
+      SearchSlots = search_slots.new(),
+      KeysInUse = repeats.KeyLocks.new() {
     upgrade.replay_if_new_build()
     members.add_admin_from_env("ADMIN_NAME", "ADMIN_PASSWORD", database, Role.admin.rank)
     cores.each(config.core_count(port), _ => {

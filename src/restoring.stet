@@ -5,6 +5,7 @@ import server/verbs { Verbs }
 import ./access { Author }
 import ./levels
 import ./prepared { Playthrough }
+import ./repeats { unless_repeat }
 import ./state { database, State }
 import ./turns
 import ./views { LevelView }
@@ -16,17 +17,24 @@ pub fn add_routes(edit router: http.Router<Text>) {
   })
 }
 
-// Plays the level, again if it or the rules change meanwhile, and restores it while they can't.
 fn restore(author: Author, request: Request, id: Str) -> Response {
   claim never uses State.restore_level except [finish_restore]
 
+  unless_repeat(
+    request,
+    author.caller,
+    author.caller.id,
+    () => play_and_restore(author, request, id),
+  )
+}
+
+// Plays the level, again if it or the rules change meanwhile, and restores it while they can't.
+fn play_and_restore(author: Author, request: Request, id: Str) -> Response {
   loop {
     played = database.read(request, state => play_deleted(state, author, id))
     saved = turns.in_turn(() => {
       if played is some(replayed) and not database.state().can_restore(id, replayed) { return none }
 
-      // Only the write says `not_deleted`, so that a retry with the same idempotency key gets its
-      // first reply.
       database.write(request, author.caller, (state, tx) => {
         if not access.may_change_level(tx, error.found(state.author_of(id))) {
           fail levels.not_yours()

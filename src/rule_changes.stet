@@ -7,6 +7,7 @@ import server/verbs { Verbs }
 import ./access { Author, Lead }
 import ./flag { Flag }
 import ./prepared { Trial }
+import ./repeats { unless_repeat }
 import ./report { Report }
 import ./ruleset { Ruleset }
 import ./search_slots { in_slot }
@@ -108,19 +109,17 @@ fn publish(lead: Lead, request: Request, proposal: Proposal) -> Response {
   claim never uses solver.search
 
   proposal.validate()
+  unless_repeat(request, lead, lead.id, () => {
+    first_pass = database.read(request, state => {
+      proposal.catch_up(state, Trial(state.ruleset, proposal.ruleset))
+    })
 
-  first_pass = database.read(request, state => {
-    proposal.catch_up(state, Trial(state.ruleset, proposal.ruleset))
-  })
-
-  turns.in_turn(() => {
-    // Authors may have saved levels meanwhile. They now wait, or this might never catch up.
-    trial = database.read(request, state => proposal.catch_up(state, first_pass.value))
-
-    // Only the write refuses another version, so that a retry with the same idempotency key gets
-    // its first reply.
-    database.write(request, lead, (state, _) => {
-      http.json_of(200, adopt(edit state, proposal, trial))
+    turns.in_turn(() => {
+      // Authors may have saved levels meanwhile. They now wait, or this might never catch up.
+      trial = database.read(request, state => proposal.catch_up(state, first_pass.value))
+      database.write(request, lead, (state, _) => {
+        http.json_of(200, adopt(edit state, proposal, trial))
+      })
     })
   })
 }

@@ -8,6 +8,7 @@ import ./access { Author }
 import ./board { Board }
 import ./levels
 import ./repair { Repair }
+import ./repeats { unless_repeat }
 import ./replay
 import ./search_slots { in_slot }
 import ./solver { BoardLimit, default_board_limit }
@@ -56,13 +57,13 @@ data Repaired is Json { level: LevelView, search: SearchView }
 fn repair_level(author: Author, request: Request, id: Str, effort: Effort) -> Response {
   claim never uses State.save_level except [finish_repair]
 
-  repair = search_for_repair(author, request, id, effort.board_limit)
-
-  // Only the write refuses, so that a retry with the same idempotency key gets its first reply.
-  turns.in_turn(() => {
-    database.write(request, author.caller, (state, tx) => {
-      _ = levels.level_to_change(state, tx, id)
-      http.json_of(200, finish_repair(edit state, id, repair))
+  unless_repeat(request, author.caller, author.caller.id, () => {
+    repair = search_for_repair(author, request, id, effort.board_limit)
+    turns.in_turn(() => {
+      database.write(request, author.caller, (state, tx) => {
+        _ = levels.level_to_change(state, tx, id)
+        http.json_of(200, finish_repair(edit state, id, repair))
+      })
     })
   })
 }

@@ -32,6 +32,10 @@ fn repeat_after_rule_change(boss: web.Client) {
   code = copy json.parse(reused.body).at("error").text()
   check(reused.status == 409 and code == "key_reused", "another request can't use the key")
 
+  twice = web.Client { ..ann, headers: storing.headers + replacing.headers }
+  odd = json.parse(reply_to(twice, "POST", "/levels", long).body)
+  check(odd.at("error").text() == "odd_key", "a request can't have two keys")
+
   set_role(boss, "ann", "outsider")
   check(status_of(storing, "POST", "/levels", long) == 403, "an outsider can't repeat a save")
   check(status_of(replacing, "PUT", "/levels/{id}", longer) == 403, "nor a replacement")

@@ -21,7 +21,7 @@ fn with_chain_rules(version: Int, chain_rules: [Rule]) -> Proposal {
   })
 
   rules.extend(chain_rules)
-  tiles = ". @ G".words().map(symbol => Tile { name: symbol, symbol })
+  tiles = ". # @ G".words().map(symbol => Tile { name: symbol, symbol })
   Proposal { version, ruleset: Ruleset { tiles, rules, win: [Goal { tile: "G", at_most: 0 }] } }
 }
 

@@ -1,9 +1,9 @@
-// Submits and revises a level that takes minutes to replay. Both requests pass their limit of 30 s,
-// and neither may save anything, then or later. Work takes no time in a scene, so this is a script.
+// Submits and revises a level that takes minutes to replay. The requests pass their limit of 30 s,
+// and none may save anything, then or later. Work takes no time in a scene, so this is a script.
 import exec
 import tasks
 import ./slow_game { level, proposal }
-import ./workshop { check, send, start, status_of }
+import ./workshop { check, send, start, status_of, with_key }
 
 fn main() {
   var server = start()
@@ -13,16 +13,20 @@ fn main() {
   saved = api.get("/levels").body
 
   long = level("Long", moves: 999)
-  statuses = tasks.map_index(2, i => {
-    if i == 0 {
-      status_of(api, "POST", "/levels", long)
-    } else {
-      status_of(api, "PUT", "/levels/{id}", long)
-    }
+  statuses = tasks.map_index(3, i => match i {
+    0 => status_of(api, "POST", "/levels", long)
+    1 => status_of(api, "PUT", "/levels/{id}", long)
+    else => status_of(with_key(api, "long"), "POST", "/levels", long)
   })
 
-  check(statuses == [503, 503], "both requests are stopped")
+  check(statuses == [503, 503, 503], "each request is stopped, with or without a key")
   check(api.get("/levels").body == saved, "nothing has changed")
+
+  // The key is free again, though its request was stopped.
+  check(
+    status_of(with_key(api, "long"), "PUT", "/levels/nothing", level("Short", moves: 1)) == 404,
+    "the key is unused",
+  )
 
   // A clean stop waits for any work that's still going on.
   check(exec.stop(server, :term, 10s) is :exited(0), "the replays have really ended")
