@@ -6,7 +6,7 @@ import tasks
 import web
 import ./crowds { behind_publishing, behind_searches }
 import ./slow_game { level, slowed, tiny }
-import ./workshop { call, check, delete, reply_to, send, start, store, with_key }
+import ./workshop { call, check, delete, delete_all_but, reply_to, send, start, store, with_key }
 
 type Change = publish | create | revise | delete | restore | repair
 
@@ -34,14 +34,6 @@ fn check_repeats(boss: web.Client, ids: Levels, first_replies: [(u16, List<u8>)]
     "each reply is the same",
   )
   check(boss.get("/levels").body == before, "nothing has changed")
-}
-
-// A change of rules is then quick.
-fn delete_all_but(boss: web.Client, kept: Str) {
-  listed = json.parse(boss.get("/levels?limit=200").body)
-  for shown in listed.at("levels").items() {
-    if shown.at("id").text() != kept { delete(boss, shown.at("id").text()) }
-  }
 }
 
 // The repeat is sent while the first request is being played, and the rules are slowed as soon as
@@ -72,12 +64,12 @@ fn main() {
 
   first_replies = Change.all.map(change => make(boss, change, ids))
 
-  delete_all_but(boss, ids.shut)
+  delete_all_but(boss, [ids.shut])
   behind_publishing(boss, version: 1, () => check_repeats(boss, ids, first_replies))
   _ = exec.stop(server, :kill, 0s)
   server = start()
 
-  delete_all_but(boss, ids.shut)
+  delete_all_but(boss, [ids.shut])
   _ = send(boss, "PUT", "/rules", slowed(1, idle_rules: 1))
   repeat_too_soon(boss)
   check_repeats(boss, ids, first_replies)

@@ -1,11 +1,25 @@
 // Sends changes that can't go ahead, when their work would take too long. Each has to be refused
 // without it. Work takes no time in a scene, so this is a script.
 import exec
+import tasks
 import web
+import ./crowds { behind_publishing, behind_searches }
 import ./slow_game { level, slowed, tiny }
-import ./workshop { check, delete, hire_author, send, start, status_of, store, Submission }
+import ./workshop {
+  call, check, delete, delete_all_but, hire_author, send, start, status_of, store, Submission,
+  with_key,
+}
 
-data Studio { ann: web.Client, bob: web.Client, quick: Text, later: Text }
+// The levels are all Ann's. `later` and `long` are deleted, and `shut` isn't playable.
+data Studio {
+  boss: web.Client,
+  ann: web.Client,
+  bob: web.Client,
+  quick: Text,
+  shut: Text,
+  later: Text,
+  long: Text,
+}
 
 fn Studio.check_replacements(self) {
   (long, shown) = (level("Long", moves: 999), @ann.get("/levels/{@quick}").body)
@@ -18,15 +32,80 @@ fn Studio.check_replacements(self) {
   check(status_of(@ann, "PUT", "/levels/nothing", malformed) == 400, "a bad body comes first")
 }
 
+// Every way in which a change can be refused for what's stored, with and without a key.
+fn Studio.check_refusals(self) {
+  keyed = Studio {
+    ..self,
+    boss: with_key(@boss, "k"),
+    ann: with_key(@ann, "k"),
+    bob: with_key(@bob, "k"),
+  }
+
+  for studio in [copy self, keyed] {
+    Studio { boss, ann, bob, quick, shut, later, long } = studio
+    studio.check_replacements()
+    for (api, id, status) in [
+      (ann, later, 404),
+      (bob, shut, 403),
+      (bob, quick, 403),
+      (ann, quick, 409),
+    ] {
+      check(call(api, "POST", "/levels/{id}/repair").status == status, "the repair is refused")
+    }
+
+    for (api, id, status) in [
+      (ann, "nothing", 404),
+      (bob, long, 403),
+      (bob, quick, 403),
+      (ann, quick, 409),
+    ] {
+      check(call(api, "POST", "/levels/{id}/restore").status == status, "the restore is refused")
+    }
+
+    for (api, id, status) in [(ann, later, 404), (bob, quick, 403)] {
+      check(call(api, "DELETE", "/levels/{id}").status == status, "the deletion is refused")
+    }
+
+    stale = slowed(0, idle_rules: 197)
+    check(status_of(boss, "PUT", "/rules", stale) == 409, "another version is refused")
+  }
+}
+
+// Two levels are stored already.
+fn Studio.check_full_workshop(self) {
+  tasks.each_index(4, first => {
+    for _ in 2 + first..5_000 by 4 { _ = store(@ann, tiny("More")) }
+  })
+
+  check(status_of(@ann, "POST", "/levels", level("Long", moves: 999)) == 409, "there's no room")
+  check(call(@ann, "POST", "/levels/{@long}/restore").status == 409, "nor for a deleted level")
+  check(status_of(@ann, "PUT", "/levels/{@quick}", tiny("Quick")) == 200, "a replacement fits")
+}
+
 fn main() {
   var server = start()
   boss = workshop.log_in()
   _ = send(boss, "PUT", "/rules", slowed(0, idle_rules: 0))
-  (ann, bob) = (hire_author(boss, "ann"), hire_author(boss, "bob"))
-  studio = Studio { ann, bob, quick: store(ann, tiny("Quick")), later: store(ann, tiny("Later")) }
-  delete(studio.ann, studio.later)
+  ann = hire_author(boss, "ann")
+  studio = Studio {
+    boss: web.Client { ..workshop.log_in(), timeout: 20s },
+    ann: copy ann,
+    bob: hire_author(boss, "bob"),
+    quick: store(ann, tiny("Quick")),
+    shut: store(ann, tiny("Shut", "@#G")),
+    later: store(ann, tiny("Later")),
+    long: store(ann, level("Long", moves: 999)),
+  }
 
+  for id in [studio.later, studio.long] { delete(ann, id) }
+  behind_publishing(boss, version: 1, () => studio.check_refusals())
+  _ = exec.stop(server, :kill, 0s)
+  server = start()
+
+  delete_all_but(boss, [studio.quick, studio.shut])
   _ = send(boss, "PUT", "/rules", slowed(1, idle_rules: 197))
-  studio.check_replacements()
+  studio.check_refusals()
+  behind_searches(boss, () => studio.check_refusals())
+  studio.check_full_workshop()
   check(exec.stop(server, :term, 10s) is :exited(0), "the server stops cleanly")
 }

@@ -75,6 +75,13 @@ pub fn delete(api: web.Client, id: Str) {
   check(call(api, "DELETE", "/levels/{id}").status == 204, "the level is deleted")
 }
 
+pub fn delete_all_but(api: web.Client, kept: [Text]) {
+  listed = json.parse(api.get("/levels?limit=200").body)
+  for id in listed.at("levels").items().map(shown => copy shown.at("id").text()) {
+    if not kept.has(id) { delete(api, id) }
+  }
+}
+
 pub fn send<T: Json>(api: web.Client, method: Literal, path: Url, body: T) -> json.Doc {
   json.parse(
     api.request(path, web.Request {
