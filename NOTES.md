@@ -65,6 +65,9 @@
   change can leave a level that takes over 30 s. Past that the request gets a 5xx and saves nothing,
   so a machine's speed never decides a verdict or a search's result. A save that has begun is waited
   for, however slow the disk is.
+- A change that can't go ahead when it arrives is refused without waiting for a replay, a search or a
+  publishing. That goes for a missing level, another author's, a full workshop, another `version`,
+  `already_playable` and `not_deleted`.
 - A preview that runs out of time gets only a 5xx, and reports nothing of what it had found.
 - A search doesn't hold up other people's saves or logins. One request for each core, and at least
   two, may search at once. The others wait, which counts toward their time limit, so a quick search

@@ -11,7 +11,7 @@ import ./paging { PageSize }
 import ./prepared { Playthrough }
 import ./repeats { unless_repeat }
 import ./replay
-import ./state { database, Level, State, Title }
+import ./state { database, Level, max_levels, no_room, State, Title }
 import ./turns
 import ./views { FrameView, LevelView, VerdictView }
 
@@ -44,17 +44,23 @@ fn Submission.puzzle(self) -> Puzzle {
   Puzzle { start, solution }
 }
 
-// Plays the level, again if the rules change meanwhile, and saves it while they can't.
+// Plays the level, again if the rules change meanwhile, and saves it while they can't. Nobody waits
+// for the replay of a level that `check` refuses.
 fn Submission.play_and_save(
   self,
   author: Author,
   request: Request,
+  check: pure fn(State) fails error.Error,
   save: fn(Playthrough) -> Response fails error.Error,
 ) -> Response {
   puzzle = @puzzle()
   unless_repeat(request, author.caller, author.caller.id, () => {
     loop {
-      played = database.read(request, state => Playthrough(state.ruleset, puzzle))
+      played = database.read(request, state => {
+        check(state)
+        Playthrough(state.ruleset, puzzle)
+      })
+
       saved = turns.in_turn(() => {
         if played.is_under(database.state().ruleset) { some(save(played)) } else { none }
       })
@@ -65,13 +71,17 @@ fn Submission.play_and_save(
 }
 
 fn create(author: Author, request: Request, submission: Submission) -> Response {
-  submission.play_and_save(author, request, played => {
+  submission.play_and_save(author, request, check_room, played => {
     database.write(request, author.caller, (state, tx) => {
       id = tx.new_id()
       state.save_level(id, submission.title, tx.user_id, played)
       Created(stored_level(state, id)).respond()
     })
   })
+}
+
+pub fn check_room(state: State) {
+  if state.levels.size() >= max_levels { fail error.conflict("{no_room}") }
 }
 
 fn show(_: Author, id: Str) -> LevelView { stored_level(database.state(), id) }
@@ -168,18 +178,30 @@ pub fn level_to_change(state: State, tx: Tx, id: Str) -> Level {
   level
 }
 
+// The same, ahead of a change's replay or search.
+pub fn level_to_work_on(state: State, by: Author, id: Str) -> Level {
+  level = error.found(state.levels.get(id))
+  if not access.may_set_out_to_change_level(by, level.author) { fail not_yours() }
+  level
+}
+
 pub fn not_yours() -> error.Error {
   error.forbidden("only its author or a lead can change a level", code: "not_yours")
 }
 
 fn revise(author: Author, request: Request, id: Str, submission: Submission) -> Response {
-  submission.play_and_save(author, request, played => {
-    database.write(request, author.caller, (state, tx) => {
-      earlier = level_to_change(state, tx, id)
-      state.save_level(id, submission.title, earlier.author, played)
-      http.json_of(200, stored_level(state, id))
-    })
-  })
+  submission.play_and_save(
+    author,
+    request,
+    state => { _ = level_to_work_on(state, author, id) },
+    played => {
+      database.write(request, author.caller, (state, tx) => {
+        earlier = level_to_change(state, tx, id)
+        state.save_level(id, submission.title, earlier.author, played)
+        http.json_of(200, stored_level(state, id))
+      })
+    },
+  )
 }
 
 fn delete(author: Author, request: Request, id: Str) -> Response {

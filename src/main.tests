@@ -1210,6 +1210,12 @@ test "a full workshop refuses a restore as it does a new level" with scenarios {
 
     delete_all(ann, [wall])
     expect restore(ann, pit).status() == 200 and deleted_ids(ann) == [wall]
+
+    // Both of these find room when they arrive, but only one gets it.
+    delete_all(ann, [pit])
+    replies = tasks.map_index(2, _ => ann.post("/levels", more)).sorted_by(reply => reply.status())
+    expect replies[0].status() == 201 and replies[1].status() == 409
+    expect replies[1].body == stored.body
   })
 }
 

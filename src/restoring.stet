@@ -33,7 +33,7 @@ fn play_and_restore(author: Author, request: Request, id: Str) -> Response {
   loop {
     played = database.read(request, state => play_deleted(state, author, id))
     saved = turns.in_turn(() => {
-      if played is some(replayed) and not database.state().can_restore(id, replayed) { return none }
+      if not database.state().can_restore(id, played) { return none }
 
       database.write(request, author.caller, (state, tx) => {
         if not access.may_change_level(tx, error.found(state.author_of(id))) {
@@ -48,21 +48,24 @@ fn play_and_restore(author: Author, request: Request, id: Str) -> Response {
   }
 }
 
-// Returns none if the level isn't among the deleted.
-fn play_deleted(state: State, by: Author, id: Str) -> Playthrough? {
-  kept = try state.deleted.get(id)
-  if not access.may_set_out_to_change_level(by, kept.author) { fail levels.not_yours() }
+// Nobody waits for the replay of a level that they can't restore.
+fn play_deleted(state: State, by: Author, id: Str) -> Playthrough {
+  if not access.may_set_out_to_change_level(by, error.found(state.author_of(id))) {
+    fail levels.not_yours()
+  }
+
+  kept =
+    state.deleted.get(id) else fail error.conflict("the level isn't deleted", code: "not_deleted")
+  levels.check_room(state)
   Playthrough(state.ruleset, kept.puzzle)
 }
 
-fn finish_restore(edit state: State, id: Str, played: Playthrough?) -> LevelView {
-  claim succeeds == (played is not none)
-  claim if fails { identical(state, old state) }
+fn finish_restore(edit state: State, id: Str, played: Playthrough) -> LevelView {
+  claim succeeds
   claim if succeeds {
     state.has_restored(old state, id) and result.id == id and result.is_stored_in(state)
   }
 
-  replayed = played else fail error.conflict("the level isn't deleted", code: "not_deleted")
-  state.restore_level(id, replayed)
+  state.restore_level(id, played)
   levels.stored_level(state, id)
 }

@@ -124,9 +124,10 @@ fn publish(lead: Lead, request: Request, proposal: Proposal) -> Response {
   })
 }
 
-// Adds the levels that the trial hasn't seen, if the proposal can go ahead.
+// Adds the levels that the trial hasn't seen, or fails if the proposal can't go ahead.
 fn Proposal.catch_up(self, state: State, take trial: Trial) -> Frozen<Trial> {
-  Frozen.of(if @version == state.version { state.complete(trial) } else { trial })
+  @check_based_on(state.version)
+  Frozen.of(state.complete(trial))
 }
 
 // main.stet makes this the only way to change the rules.

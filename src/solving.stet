@@ -68,22 +68,22 @@ fn repair_level(author: Author, request: Request, id: Str, effort: Effort) -> Re
   })
 }
 
-// Returns none for a repair that's going to be refused, so that nobody waits for its search.
-fn search_for_repair(author: Author, request: Request, id: Str, limit: BoardLimit) -> Repair? {
+// Nobody waits for the search of a level that they can't repair.
+fn search_for_repair(author: Author, request: Request, id: Str, limit: BoardLimit) -> Repair {
   state = database.state()
-  level = try state.levels.get(id)
-  if level.verdict.is_playable() or not access.may_set_out_to_change_level(author, level.author) {
-    return none
+  level = levels.level_to_work_on(state, author, id)
+  if level.verdict.is_playable() {
+    fail error.conflict("the level is already playable", code: "already_playable")
   }
 
   (version, ruleset) = (state.version, state.ruleset)
   in_slot(() => request.compute(() => Repair(version, ruleset, level, limit)))
 }
 
-fn finish_repair(edit state: State, id: Str, searched: Repair?) -> Repaired {
-  claim succeeds == (searched is some(repair) and repair.is_current(old state, id))
+fn finish_repair(edit state: State, id: Str, repair: Repair) -> Repaired {
+  claim succeeds == repair.is_current(old state, id)
   claim if fails { identical(state, old state) }
-  claim if succeeds and searched is some(repair) {
+  claim if succeeds {
     repair.is_carried_out(old state, state, id)
       and result.level.id == id
       and result.level.is_stored_in(state)
@@ -100,14 +100,10 @@ fn finish_repair(edit state: State, id: Str, searched: Repair?) -> Repaired {
     }
   }
 
-  if searched is none and error.found(state.levels.get(id)).verdict.is_playable() {
-    fail error.conflict("the level is already playable", code: "already_playable")
+  if not repair.is_current(state, id) {
+    fail error.conflict("the level or the rules changed during the search", code: "changed")
   }
 
-  if searched is some(repair) and repair.is_current(state, id) {
-    repair.save(edit state, id)
-    return Repaired { level: levels.stored_level(state, id), search: SearchView(repair.finding) }
-  }
-
-  fail error.conflict("the level or the rules changed during the search", code: "changed")
+  repair.save(edit state, id)
+  Repaired { level: levels.stored_level(state, id), search: SearchView(repair.finding) }
 }

@@ -22,6 +22,8 @@ pub fn DeletedLevel.with_verdict(self, verdict: Verdict) -> Level {
 
 fn DeletedLevel.is_copy_of(self, level: Level) -> Bool { @with_verdict(level.verdict) == level }
 
+pub const max_levels = 5_000
+pub const no_room: Literal = "The workshop already has 5,000 levels."
 const max_deleted = 100
 
 // `version` counts the rulesets that have been published. `judged_by` is the id of the build that
@@ -276,8 +278,8 @@ pub State is saved_state.Stored {
     // Each rule change replays them all, so this bounds its work.
     tx.guard_rule(
       "the workshop has at most 5,000 levels",
-      levels.size() <= 5_000,
-      message: "The workshop already has 5,000 levels.",
+      levels.size() <= max_levels,
+      message: no_room,
     )
 
     is_in_one_list = levels.all_changes(before.levels, (id, _, _) => after.is_in_one_list(id))

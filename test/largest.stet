@@ -4,7 +4,9 @@ import exec
 import json
 import tasks
 import web
-import ./workshop { call, check, Goal, Proposal, Rule, Ruleset, send, start, Submission, Tile }
+import ./workshop {
+  call, check, Goal, Proposal, reply_to, Rule, Ruleset, send, start, Submission, Tile, with_key,
+}
 
 const max_levels = 5_000
 
@@ -71,7 +73,7 @@ fn main() {
   for is_published in [false, true] {
     change = proposal(1, spare_gems: 1)
     answer = if is_published {
-      send(api, "PUT", "/rules", change)
+      send(with_key(api, "largest"), "PUT", "/rules", change)
     } else {
       send(api, "POST", "/rules/preview", change)
     }
@@ -80,6 +82,10 @@ fn main() {
       check(answer.at("report").at(list).items().count() == max_levels, "every level is listed")
     }
   }
+
+  repeat = reply_to(with_key(api, "largest"), "PUT", "/rules", proposal(1, spare_gems: 1))
+  code = copy json.parse(repeat.body).at("error").text()
+  check(repeat.status == 409 and code == "already_done", "a repeat is told that it was done")
 
   delete_and_restore(api)
   check(exec.stop(server, :term, 10s) is :exited(0), "the server stops cleanly")
