@@ -138,6 +138,11 @@ fn deleted_page(state: State, search: Search) -> LevelPage {
       and if search.playable is some(wanted) { view.verdict.playable == wanted }
   }
 
+  // Nothing is replayed once the page is full.
+  claim before replay.judge {
+    Search.wants.calls.count(call => call.result == true) < search.limit
+  }
+
   page = state.deleted.all().page(search.from, search.limit, (id, kept) => {
     level = kept.with_verdict(replay.judge(state.ruleset, kept.puzzle))
     if not search.wants(level) { return none }

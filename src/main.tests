@@ -436,6 +436,34 @@ test "a list's pages have each level that it asks for, once" (wins: [Bool; 9]) w
   })
 }
 
+test "a deleted page's next doesn't depend on the verdicts after it" (wins: [Bool; 7])
+    with scenarios {
+  with_server(() => {
+    (_, ann) = open_studio()
+    ids = wins.map(is_won => submit(ann, "Level", "@G", if is_won { "R" } else { "L" }))
+    delete_all(ann, ids)
+    for filter in ["", "true", "false"] {
+      for limit in 1..=4 {
+        var wanted = List<Text>(), from = ""
+        for i, id in ids {
+          if filter == "" or filter == "{wins[i]}" { wanted.push(id) }
+          is_last = i == ids.size - 1
+          if wanted.size < limit and not is_last { continue }
+
+          page = ann.get("/levels?deleted=true&limit={limit}&playable={filter}&from={from}")
+          expect ids_on(page) == wanted and (page.json_at("next") == "null") == is_last
+          if not is_last { from = page.text_at("next") }
+          wanted.clear()
+        }
+      }
+    }
+  })
+}
+
+fn ids_on(page: Reply) -> List<Text> {
+  List.filled_by(page.int_at("levels.size"), i => page.text_at("levels.{i}.id"))
+}
+
 fn delete_all(client: TestClient, ids: [Text]) {
   for id in ids { expect client.delete("/levels/{id}").status() == 204 }
 }
@@ -444,7 +472,7 @@ fn listed_ids(client: TestClient, query: Str) -> List<Text> {
   var ids = List<Text>(), from = ""
   loop {
     page = client.get("/levels?{query}&from={from}")
-    for i in 0..page.int_at("levels.size") { ids.push(page.text_at("levels.{i}.id")) }
+    ids.append(ids_on(page))
     if page.json_at("next") == "null" { return ids }
     from = page.text_at("next")
   }
