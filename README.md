@@ -141,6 +141,9 @@ good, and the same 409 as a new level if the workshop is full. The deleted list 
 their levels, so their verdicts are under the current rules. Listing 100 of the largest took 1.5 s
 with 200 rules. A page may take 30 s, and a restore 10 minutes.
 
+A page of the deleted list replays no level after its last. So a full one has a `next` just when any
+deleted level follows it, even one that doesn't match `playable`, and the last page may be empty.
+
 Once a level has been deleted, a build from before levels could be restored refuses the data.
 
 The limits are 5,000 levels, 32 by 32 tiles, 1,000 moves, 200 rules, 100 winning conditions and a

@@ -143,14 +143,20 @@ fn deleted_page(state: State, search: Search) -> LevelPage {
     Search.wants.calls.count(call => call.result == true) < search.limit
   }
 
-  page = state.deleted.all().page(search.from, search.limit, (id, kept) => {
-    level = kept.with_verdict(replay.judge(state.ruleset, kept.puzzle))
-    if not search.wants(level) { return none }
-    (id, level)
-  })
+  var levels = List<LevelView>(), next: Text? = search.from
+  while levels.size < search.limit {
+    // The store looks past the end of a page, so it isn't given the replay to filter by.
+    room = search.limit - levels.size
+    rows = state.deleted.all().page(next else break, room, (id, kept) => (id, kept))
+    for (id, kept) in rows.items {
+      level = kept.with_verdict(replay.judge(state.ruleset, kept.puzzle))
+      if search.wants(level) { levels.push(LevelView(id, level)) }
+    }
 
-  levels = page.items.map(((id, level)) => LevelView(id, level))
-  LevelPage { rules_version: state.version, levels, next: page.next }
+    next = rows.next
+  }
+
+  LevelPage { rules_version: state.version, levels, next }
 }
 
 data ReplayView is Json { rules_version: Int, verdict: VerdictView, frames: List<FrameView> }
