@@ -717,6 +717,7 @@ test "nobody outside the studio can tell what's in it, even if they once worked 
     _ = worlds.secretly(owner: lee, outsiders, () => lee.delete("/levels/{id}"))
     for outsider in outsiders {
       _ = outsider.get("/levels?deleted=true")
+      _ = outsider.get("/levels?deleted=true&verdicts=false")
       _ = restore(outsider, id)
     }
   })
@@ -1120,6 +1121,67 @@ test "the deleted list has verdicts under the current rules" with scenarios {
   })
 }
 
+test "without verdicts, the deleted list has the same levels and pages" (deletes: [Bool; 7])
+    with scenarios {
+  with_server(() => {
+    (_, ann) = open_studio()
+    var deleted = List<Text>()
+    for i, is_deleted in deletes {
+      id = submit(ann, "Level {i}", "@G" + ".".repeat(i), "R".repeat(i + 1))
+      if is_deleted { deleted.push(id) }
+    }
+
+    delete_all(ann, deleted.reversed())
+    for limit in 1..=4 {
+      expect listed_ids(ann, "deleted=true&verdicts=false&limit={limit}") == deleted
+
+      var from = ""
+      loop {
+        path = "/levels?deleted=true&limit={limit}&from={from}"
+        page = ann.get(path)
+        expect ann.get("{path}&verdicts=true").body == page.body
+        expect ann.get("{path}&verdicts=false").body == without_verdicts(page)
+        if page.json_at("next") == "null" { break }
+        from = page.text_at("next")
+      }
+    }
+  })
+}
+
+fn without_verdicts(page: Reply) -> Text {
+  var body = copy page.body
+  for i in 0..page.int_at("levels.size") {
+    body = body.replace(`,"verdict":` + page.json_at("levels.{i}.verdict"), "")
+  }
+
+  body
+}
+
+test "verdicts are only left out of the whole deleted list, and only for the studio"
+    with scenarios {
+  with_server(() => {
+    ann = open_example().ann
+    for query in [
+      "deleted=true&verdicts=no",
+      "deleted=true&verdicts=",
+      "deleted=true&verdicts=0",
+      "deleted=true&verdicts=FALSE",
+      "deleted=true&verdicts=false&playable=true",
+      "deleted=true&verdicts=false&playable=false",
+      "deleted=false&verdicts=false",
+      "verdicts=false",
+      "verdicts=no",
+    ] {
+      reply = ann.get("/levels?{query}")
+      expect reply.status() == 400 and reply.text_at("field") == "verdicts"
+    }
+
+    expect ann.get("/levels?verdicts=true&playable=true").body == ann.get("/levels").body
+    expect sign_up("eve").get("/levels?deleted=true&verdicts=false").status() == 403
+    expect anonymous().get("/levels?deleted=true&verdicts=false").status() == 401
+  })
+}
+
 fn restore(client: TestClient, id: Str) -> Reply { client.post("/levels/{id}/restore", "") }
 
 test "a deleted level comes back as it was, in its old place" with scenarios {
@@ -1374,6 +1436,7 @@ fn set_up_team(name: Str) -> Customer {
   mistake = submit(author, "{name}'s restored level", "@G", "R")
   delete_all(author, [mistake, submit(author, "{name}'s deleted level", "@G", "R")])
   expect author.get("/levels?deleted=true").status() == 200
+  expect author.get("/levels?deleted=true&verdicts=false").status() == 200
   expect restore(author, mistake).status() == 200
   Customer {
     people: [admin, lead, author],

@@ -42,8 +42,11 @@ fn delete_and_restore(api: web.Client) {
     check(call(api, "DELETE", "/levels/{id}").status == 204, "it's deleted")
   }
 
-  page = json.parse(api.get("/levels?deleted=true&limit=200").body).at("levels").items().count()
-  check(page == 100, "every deleted level that's kept is listed")
+  for verdicts in [true, false] {
+    page = json.parse(api.get("/levels?deleted=true&limit=200&verdicts={verdicts}").body)
+    check(page.at("levels").items().count() == 100, "every deleted level that's kept is listed")
+  }
+
   for i, id in ids {
     status = call(api, "POST", "/levels/{id}/restore").status
     check(status == if i == 0 { 404 } else { 200 }, "all but the first are restored")
