@@ -1,12 +1,5 @@
 # Notes
 
-## Open questions about the spec
-- **What should the deleted list show for a level that's too slow to replay?** Rule 1 covers that
-  list, so a page replays its levels under the current rules, and gets only a 5xx after 30 s. A
-  lower `limit` helps, but not past a level that takes that long alone, such as one that was deleted
-  because it held up a rule change. Levels can still be restored by id. To list such a level, the
-  form would have to allow one with no verdict.
-
 ## Rules that must always hold
 1. A level is marked playable only if its stored solution wins under the current rules, as the
    running build plays them.
@@ -32,6 +25,7 @@
     101, and never by a crash or a refused request.
 12. Only an admin changes an admin's role, and no request leaves the studio without an admin.
 13. A repeat of a change that went through changes nothing, and never waits for a replay or a search.
+14. Every deleted level that's kept can be found, whatever the rules.
 
 ## Other rules
 - One server has one set of rules, for one studio.
@@ -83,7 +77,10 @@
   A restore does the same. A repair waits too, and then gets 409 `changed`.
 - The deleted list and a restore give a level's verdict under the current rules, which may not be
   the one that it had when it was deleted.
-- `deleted` is exactly `true` or `false`. One list's `next` gets the first page of the other.
+- `deleted` and `verdicts` are exactly `true` or `false`. An empty `playable` is no filter, even with
+  `verdicts=false`.
+- The deleted list's `next` works with or without verdicts. The ordinary list's gets the first page
+  of the deleted list, and the other way round.
 - "Deleted longest ago" goes by the order of each level's latest deletion, and not by the clock.
   Anyone's deletion may push out anyone's level.
 - When a different build starts, it replays every level before it listens, with no time limit. It

@@ -103,7 +103,7 @@ only admin:
 | `POST /rules/preview` | lead | Takes `{version, ruleset}`, returns a report, and saves nothing |
 | `PUT /rules` | lead | The same, but publishes the rules and updates every level's verdict |
 | `POST /levels` | author | Takes `{title, grid, solution}`, and returns the level with its verdict |
-| `GET /levels`, `GET /levels/:id` | author | `?playable=true` or `false` filters the list, and `?deleted=true` lists the deleted levels instead |
+| `GET /levels`, `GET /levels/:id` | author | `?playable=true` or `false` filters the list, and `?deleted=true` lists the deleted levels instead, with no verdicts if `&verdicts=false` |
 | `GET /levels/:id/replay` | author | Returns the board at the start and after each move |
 | `PUT /levels/:id`, `DELETE /levels/:id` | its author, or a lead | Replaces or deletes it |
 | `POST /levels/:id/restore` | its author, or a lead | Brings back a deleted level, and returns it |
@@ -143,6 +143,11 @@ with 200 rules. A page may take 30 s, and a restore 10 minutes.
 
 A page of the deleted list replays no level after its last. So a full one has a `next` just when any
 deleted level follows it, even one that doesn't match `playable`, and the last page may be empty.
+
+**If a page of the deleted list gets 504,** the levels up to its end are too slow under the current
+rules. Try a lower `limit`, or ask for `GET /levels?deleted=true&verdicts=false`, which replays
+nothing. That gives the same levels in the same order and pages, each without its `verdict`, and you
+can restore one by its `id`. `verdicts=false` gets 400 with `playable`, or on the ordinary list.
 
 Once a level has been deleted, a build from before levels could be restored refuses the data.
 

@@ -13,7 +13,7 @@ import ./repeats { unless_repeat }
 import ./replay
 import ./state { database, Level, max_levels, no_room, State, Title }
 import ./turns
-import ./views { FrameView, LevelView, VerdictView }
+import ./views { FrameView, LevelView, UnjudgedView, VerdictView }
 
 pub fn add_routes(edit router: http.Router<Text>) {
   router.write("POST /levels", create)
@@ -99,22 +99,36 @@ data Search is http.Query {
   limit: PageSize = 50,
   playable: Bool?,
   deleted: Flag = "false",
+  verdicts: Flag = "true",
 }
 
 fn Search.wants(self, level: Level) -> Bool {
   @playable is none or @playable == level.verdict.is_playable()
 }
 
-data LevelPage { rules_version: Int, levels: List<LevelView>, next: Text? }
-LevelPage is Json { writes_null = true }
+data Page<View> { rules_version: Int, levels: List<View>, next: Text? }
+Page<View: Json> is Json { writes_null = true }
 
-fn list(_: Author, request: Request, search: Search) -> LevelPage {
-  database.read(request, state => {
+fn list(_: Author, request: Request, search: Search) -> Response {
+  if search.verdicts == "false" {
+    if search.deleted == "false" or search.playable is not none {
+      fail error.with_field(
+        error.bad_request("can only be false with deleted=true, and without playable"),
+        "verdicts",
+      )
+    }
+
+    return http.json_of(200, database.read(request, state => unjudged_page(state, search)))
+  }
+
+  page = database.read(request, state => {
     if search.deleted == "true" { deleted_page(state, search) } else { stored_page(state, search) }
   })
+
+  http.json_of(200, page)
 }
 
-fn stored_page(state: State, search: Search) -> LevelPage {
+fn stored_page(state: State, search: Search) -> Page<LevelView> {
   claim result.rules_version == state.version
   claim every view in result.levels {
     view.is_stored_in(state)
@@ -127,11 +141,11 @@ fn stored_page(state: State, search: Search) -> LevelPage {
   })
 
   levels = page.items.map(((id, level)) => LevelView(id, level))
-  LevelPage { rules_version: state.version, levels, next: page.next }
+  Page { rules_version: state.version, levels, next: page.next }
 }
 
 // Deleted levels have no stored verdicts, so this replays each one that it looks at.
-fn deleted_page(state: State, search: Search) -> LevelPage {
+fn deleted_page(state: State, search: Search) -> Page<LevelView> {
   claim result.rules_version == state.version
   claim every view in result.levels {
     view.is_deleted_in(state)
@@ -156,7 +170,18 @@ fn deleted_page(state: State, search: Search) -> LevelPage {
     next = rows.next
   }
 
-  LevelPage { rules_version: state.version, levels, next }
+  Page { rules_version: state.version, levels, next }
+}
+
+// The deleted levels without verdicts, which no rules can slow down.
+fn unjudged_page(state: State, search: Search) -> Page<UnjudgedView> {
+  claim never uses replay.play
+  claim result.rules_version == state.version
+  claim every view in result.levels { view.is_deleted_in(state) }
+
+  page = state.deleted.all().page(search.from, search.limit, (id, kept) => (id, kept))
+  levels = page.items.map(((id, kept)) => UnjudgedView(id, kept))
+  Page { rules_version: state.version, levels, next: page.next }
 }
 
 data ReplayView is Json { rules_version: Int, verdict: VerdictView, frames: List<FrameView> }

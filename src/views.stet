@@ -3,7 +3,7 @@ import json { Json }
 import ./board { Puzzle }
 import ./replay { Frame, judge, Status, Verdict, wins_at }
 import ./solver { Finding }
-import ./state { Level, State }
+import ./state { DeletedLevel, Level, State }
 
 // Only this module can make one, so no route can word a verdict in its own way.
 pub type VerdictView {
@@ -86,6 +86,33 @@ pub fn LevelView.new(id: Str, level: Level) -> LevelView {
     grid: level.puzzle.start.rows(),
     solution: board.format_moves(level.puzzle.solution),
     verdict: VerdictView(level.verdict, level.puzzle),
+  }
+}
+
+// A deleted level that hasn't been replayed.
+pub data UnjudgedView is Json {
+  id: Text,
+  title: Text,
+  author: Text,
+  grid: List<Text>,
+  solution: Text,
+}
+
+pub spec fn UnjudgedView.is_deleted_in(self, state: State) -> Bool {
+  state.deleted.row(@id) is some(kept)
+    and @title == kept.title
+    and @author == kept.author
+    and @grid == kept.puzzle.start.rows()
+    and @solution == board.format_moves(kept.puzzle.solution)
+}
+
+pub fn UnjudgedView.new(id: Str, kept: DeletedLevel) -> UnjudgedView {
+  UnjudgedView {
+    id,
+    title: kept.title,
+    author: kept.author,
+    grid: kept.puzzle.start.rows(),
+    solution: board.format_moves(kept.puzzle.solution),
   }
 }
 
