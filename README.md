@@ -196,6 +196,8 @@ Three things are left out of every rule below.
 - In both the ordinary and the deleted list, every level shown matches the `playable` filter. Each
   list's order, and that its pages leave out no level, are only tested.
 - Saving or deleting a level changes no other level in the ordinary list.
+- A change to the levels or the rules only replays, searches or waits for its turn inside the check
+  for a repeat (src/repeats.stet). That this check answers a repeat first is only tested.
 
 **Deleting and restoring**
 - A deleted level is kept, with its id, title, grid, solution and author, until it's restored or
@@ -204,7 +206,10 @@ Three things are left out of every rule below.
   deleted one's is checked on every save.
 - A restored level has the id, title, grid, solution and author that it had, and its verdict under
   the current rules. Restoring changes no other level in either list.
-- The deleted list shows only levels that are kept, with their verdicts under the current rules.
+- The deleted list shows only levels that are kept, as they were kept. Any verdicts in it are under
+  the current rules.
+- A page of the deleted list replays nothing once it's full, and nothing at all without verdicts.
+  When it has a `next`, and that the pages without verdicts reach every level, are only tested.
 
 **Changing the rules**
 - Each of a report's four lists has exactly the levels that belong in it, once each. Every entry has
@@ -251,6 +256,9 @@ Three things are left out of every rule below.
   new build starts. The same for a repair, and edits during its search, and for deleting and
   restoring.
 - That a deleted level gets 404 from the other routes, and doesn't slow down a rule change.
+- That every kind of repeat, and of refusal for what's stored, comes promptly under slow rules,
+  behind a publishing and behind searches. That requests with one key make one change, even at once
+  or across a crash.
 - That saves and logins go on while many searches are running.
 - That the largest rulesets, levels, searches and reports fit the server's limits.
 - That a request that passes its time limit saves nothing. test/time_limit.stet does that for a
