@@ -24,7 +24,8 @@
 11. No level is in both lists. A deleted level is lost only when it's the one deleted longest ago of
     101, and never by a crash or a refused request.
 12. Only an admin changes an admin's role, and no request leaves the studio without an admin.
-13. A repeat of a change that went through changes nothing, and never waits for a replay or a search.
+13. A repeat of a change that went through changes nothing, and never waits for a replay or a
+    search.
 14. Every deleted level that's kept can be found, whatever the rules.
 
 ## Other rules
@@ -59,8 +60,8 @@
   change can leave a level that takes over 30 s. Past that the request gets a 5xx and saves nothing,
   so a machine's speed never decides a verdict or a search's result. A save that has begun is waited
   for, however slow the disk is.
-- A change that can't go ahead when it arrives is refused without waiting for a replay, a search or a
-  publishing. That goes for a missing level, another author's, a full workshop, another `version`,
+- A change that can't go ahead when it arrives is refused without waiting for a replay, a search or
+  a publishing. That goes for a missing level, another author's, a full workshop, another `version`,
   `already_playable` and `not_deleted`.
 - A preview that runs out of time gets only a 5xx, and reports nothing of what it had found.
 - A search doesn't hold up other people's saves or logins. One request for each core, and at least
@@ -77,10 +78,10 @@
   A restore does the same. A repair waits too, and then gets 409 `changed`.
 - The deleted list and a restore give a level's verdict under the current rules, which may not be
   the one that it had when it was deleted.
-- `deleted` and `verdicts` are exactly `true` or `false`. An empty `playable` is no filter, even with
-  `verdicts=false`.
-- The deleted list's `next` works with or without verdicts. The ordinary list's gets the first page
-  of the deleted list, and the other way round.
+- `deleted` and `verdicts` are exactly `true` or `false`. An empty `playable` is no filter, even
+  with `verdicts=false`.
+- One list's `next` gets the first page of the other. The deleted list's works with or without
+  verdicts.
 - "Deleted longest ago" goes by the order of each level's latest deletion, and not by the clock.
   Anyone's deletion may push out anyone's level.
 - When a different build starts, it replays every level before it listens, with no time limit. It
