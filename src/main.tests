@@ -1,5 +1,4 @@
 // These tests run the real server on a simulated network, disk and clock.
-import json
 import runtime
 import tasks
 import server/access_test { Customer }
@@ -12,69 +11,12 @@ import server/scenarios {
 import server/two_worlds
 import ./ruleset { Orientation, Trigger }
 import ./samples { mine_json }
-
-const admin_settings: [Str] = ["ADMIN_NAME=boss", "ADMIN_PASSWORD=boss password"]
-
-fn with_server(scenario: fn()) { scenarios.run(main, settings: admin_settings, scenario) }
-
-fn sign_up(name: Str) -> TestClient {
-  as_user(name).with_login(anonymous().post("/join", "name={name}&password={name}+password", :form))
+import ./scenes/studio {
+  admin_settings, delete_all, deleted_ids, Example, example_rules, heavy_crates,
+  heavy_example_rules, hire, ids_on, is_playable, level, listed_ids, log_in, member_id,
+  open_broken_example, open_example, open_studio, preview, proposal, repair, restore, set_role,
+  set_role_by_id, sign_up, solve, submit, with_server,
 }
-
-fn log_in(name: Str) -> TestClient {
-  as_user(name)
-    .with_login(anonymous().post("/login", "name={name}&password={name}+password", :form))
-}
-
-fn member_id(name: Str) -> Text {
-  page = log_in("boss").get("/members")
-  for i in 0..page.int_at("members.size") {
-    if page.text_at("members.{i}.name") == name { return page.text_at("members.{i}.id") }
-  }
-
-  panic("nobody has that name")
-}
-
-fn set_role(by: TestClient, name: Str, role: Str) -> Reply {
-  set_role_by_id(by, member_id(name), role)
-}
-
-fn set_role_by_id(by: TestClient, id: Str, role: Str) -> Reply {
-  by.put("/members/{id}/role", json.object().put("role", role).finish())
-}
-
-fn hire(name: Str, role: Str) -> TestClient {
-  client = sign_up(name)
-  expect set_role(log_in("boss"), name, role).status() == 204
-  client
-}
-
-// The grid's rows are separated by spaces.
-fn level(title: Str, grid: Str, solution: Str) -> Text {
-  rows: List<Text> = grid.words().map(row => copy row)
-  json.object().put("title", title).put("grid", rows).put("solution", solution).finish()
-}
-
-fn proposal(version: Int, ruleset: Str) -> Text { "\{\"version\":{version},\"ruleset\":{ruleset}}" }
-
-// Hires a lead, who publishes the sample game as version 1, and an author.
-fn open_studio() -> (TestClient, TestClient) {
-  lee = hire("lee", "lead")
-  expect lee.put("/rules", proposal(0, mine_json)).status() == 200
-  (lee, hire("ann", "author"))
-}
-
-// Returns the new level's id.
-fn submit(author: TestClient, title: Str, grid: Str, solution: Str) -> Text {
-  author.post("/levels", level(title, grid, solution)).text_at("id")
-}
-
-fn is_playable(client: TestClient, id: Str) -> Bool {
-  client.get("/levels/{id}").json_at("verdict.playable") == "true"
-}
-
-// The sample game, except that crates can't be pushed.
-fn heavy_crates() -> Text { mine_json.replace(`".@C"`, `"@C."`) }
 
 test "an account has access only while it has a role" with scenarios {
   with_server(() => {
@@ -460,24 +402,6 @@ test "a deleted page's next doesn't depend on the verdicts after it" (wins: [Boo
   })
 }
 
-fn ids_on(page: Reply) -> List<Text> {
-  List.filled_by(page.int_at("levels.size"), i => page.text_at("levels.{i}.id"))
-}
-
-fn delete_all(client: TestClient, ids: [Text]) {
-  for id in ids { expect client.delete("/levels/{id}").status() == 204 }
-}
-
-fn listed_ids(client: TestClient, query: Str) -> List<Text> {
-  var ids = List<Text>(), from = ""
-  loop {
-    page = client.get("/levels?{query}&from={from}")
-    ids.append(ids_on(page))
-    if page.json_at("next") == "null" { return ids }
-    from = page.text_at("next")
-  }
-}
-
 test "a replay shows each board, and is the same after a restart" with scenarios {
   with_server(() => {
     (_, ann) = open_studio()
@@ -751,29 +675,6 @@ test "only a lead previews or publishes a rule, of any trigger and direction" wi
   })
 }
 
-// The rules of README.md's example, in which it's the crates that fall.
-fn example_rules() -> Text {
-  mine_json.replace(`"o.", "after": ".o"`, `"C.", "after": ".C"`)
-}
-
-data Example { lee: TestClient, ann: TestClient, pit: Text, detour: Text, wall: Text }
-
-// Publishes those rules as version 1, and has Ann store three playable levels.
-fn open_example() -> Example {
-  (lee, ann) = (hire("lee", "lead"), hire("ann", "author"))
-  expect lee.put("/rules", proposal(0, example_rules())).status() == 200
-  pit = submit(ann, "Pit", "@.C.G ###.#", "RRRR")
-  detour = submit(ann, "Detour", "@C. .G.", "RD")
-  wall = submit(ann, "Wall", "@#.G ....", "DRRRU")
-  expect ann.get("/levels?playable=true").int_at("levels.size") == 3
-  Example { lee, ann, pit, detour, wall }
-}
-
-fn solve(client: TestClient, grid: Str, query: Str = "") -> Reply {
-  rows: List<Text> = grid.words().map(row => copy row)
-  client.post("/solve?{query}", json.object().put("grid", rows).finish())
-}
-
 test "solving a level gives its shortest solution, and saves nothing" with scenarios {
   with_server(() => {
     Example { ann, wall, .. } = open_example()
@@ -854,19 +755,6 @@ test "solving refuses bad input, and anyone who isn't an author" with scenarios 
       }
     }
   })
-}
-
-fn heavy_example_rules() -> Text { example_rules().replace(`".@C"`, `"@C."`) }
-
-// The example once crates can't be pushed, which breaks Pit and Detour.
-fn open_broken_example() -> Example {
-  example = open_example()
-  expect example.lee.put("/rules", proposal(1, heavy_example_rules())).status() == 200
-  example
-}
-
-fn repair(client: TestClient, id: Str, query: Str = "") -> Reply {
-  client.post("/levels/{id}/repair?{query}", "")
 }
 
 test "a repair gives a level its shortest solution, and changes nothing else" with scenarios {
@@ -986,10 +874,6 @@ test "whatever fails, a repair's solution and verdict change together" with scen
   })
 }
 
-fn preview(lead: TestClient, ruleset: Str, query: Str) -> Reply {
-  lead.post("/rules/preview?{query}", proposal(1, ruleset))
-}
-
 test "a preview that searches says whether each broken level is lost" with scenarios {
   with_server(() => {
     Example { lee, pit, detour, .. } = open_example()
@@ -1078,8 +962,6 @@ test "a deleted level is kept, but is out of the way" with scenarios {
     }
   })
 }
-
-fn deleted_ids(client: TestClient) -> List<Text> { listed_ids(client, "deleted=true") }
 
 test "deleted levels are listed as the others are" with scenarios {
   with_server(() => {
@@ -1181,8 +1063,6 @@ test "verdicts are only left out of the whole deleted list, and only for the stu
     expect anonymous().get("/levels?deleted=true&verdicts=false").status() == 401
   })
 }
-
-fn restore(client: TestClient, id: Str) -> Reply { client.post("/levels/{id}/restore", "") }
 
 test "a deleted level comes back as it was, in its old place" with scenarios {
   with_server(() => {
