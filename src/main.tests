@@ -12,10 +12,9 @@ import server/two_worlds
 import ./ruleset { Orientation, Trigger }
 import ./samples { mine_json }
 import ./scenes/studio {
-  admin_settings, delete_all, deleted_ids, Example, example_rules, heavy_crates,
-  heavy_example_rules, hire, ids_on, is_playable, level, listed_ids, log_in, member_id,
-  open_broken_example, open_example, open_studio, preview, proposal, repair, restore, set_role,
-  set_role_by_id, sign_up, solve, submit, with_server,
+  admin_settings, delete_all, deleted_ids, Example, example_rules, heavy_crates, hire, ids_on,
+  is_playable, level, listed_ids, log_in, member_id, open_broken_example, open_example, open_studio,
+  preview, proposal, repair, restore, set_role, set_role_by_id, sign_up, solve, submit, with_server,
 }
 
 test "an account has access only while it has a role" with scenarios {
@@ -54,8 +53,8 @@ test "an admin can make another, who can demote a lead" with scenarios {
     (ada, lee) = (hire("ada", "admin"), hire("lee", "lead"))
     expect set_role(lee, "ada", "outsider").status() == 403
     expect set_role(ada, "lee", "author").status() == 204
-    expect lee.put("/rules", proposal(0, mine_json)).status() == 403
-    expect ada.put("/rules", proposal(0, mine_json)).status() == 200
+    expect lee.put("/rules", proposal(0, example_rules)).status() == 403
+    expect ada.put("/rules", proposal(0, example_rules)).status() == 200
   })
 }
 
@@ -76,7 +75,7 @@ test "an admin is removed by another, and a restart doesn't bring them back" wit
     kill()
     start(["ADMIN_NAME=chief", "ADMIN_PASSWORD=chief password"])
     expect set_role_by_id(log_in("chief"), ann_id, "author").status() == 204
-    expect ann.put("/rules", proposal(0, mine_json)).status() == 403
+    expect ann.put("/rules", proposal(0, example_rules)).status() == 403
   })
 }
 
@@ -149,9 +148,9 @@ test "a malformed level is refused, and the reply names the field" with scenario
 test "a lead publishes rules, and authors read them" with scenarios {
   with_server(() => {
     (lee, ann) = (hire("lee", "lead"), hire("ann", "author"))
-    expect ann.put("/rules", proposal(0, mine_json)).status() == 403
+    expect ann.put("/rules", proposal(0, example_rules)).status() == 403
     expect ann.get("/rules").int_at("version") == 0
-    expect lee.put("/rules", proposal(0, mine_json)).int_at("version") == 1
+    expect lee.put("/rules", proposal(0, example_rules)).int_at("version") == 1
 
     published = ann.get("/rules")
     expect published.text_at("ruleset.rules.1.before") == "@C."
@@ -161,7 +160,7 @@ test "a lead publishes rules, and authors read them" with scenarios {
 
 test "rules with a mistake are refused, and the reply names the field" with scenarios {
   with_server(() => {
-    (lee, body) = (hire("lee", "lead"), proposal(0, mine_json.replace("@C.", "@X.")))
+    (lee, body) = (hire("lee", "lead"), proposal(0, example_rules.replace("@C.", "@X.")))
     for reply in [lee.post("/rules/preview", body), lee.put("/rules", body)] {
       expect reply.status() == 400 and reply.text_at("field") == "ruleset.rules[1].before"
     }
@@ -173,12 +172,12 @@ test "a proposal for any other version is refused, even if those rules were the 
   with_server(() => {
     (lee, ann) = open_studio()
     _ = submit(ann, "Push", "@C. #G#", "RD")
-    expect lee.put("/rules", proposal(1, heavy_crates())).status() == 200
-    expect lee.put("/rules", proposal(2, mine_json)).status() == 200
+    expect lee.put("/rules", proposal(1, heavy_crates)).status() == 200
+    expect lee.put("/rules", proposal(2, example_rules)).status() == 200
 
     saved = stored_rows()
     for version in [-1, 0, 1, 2, 4, Int.max_value()] {
-      body = proposal(version, heavy_crates())
+      body = proposal(version, heavy_crates)
       for reply in [lee.post("/rules/preview", body), lee.put("/rules", body)] {
         expect reply.status() == 409 and reply.contains("stale_version")
       }
@@ -191,7 +190,7 @@ test "a proposal for any other version is refused, even if those rules were the 
 test "when two leads change the same version at once, only one succeeds" with scenarios {
   with_server(() => {
     leads = [hire("lee", "lead"), hire("liz", "lead")]
-    rulesets = [copy mine_json, heavy_crates()]
+    rulesets = [copy example_rules, heavy_crates]
     statuses = simulate(only: [], () => {
       tasks.map_index(2, i => leads[i].put("/rules", proposal(0, rulesets[i])).status())
     })
@@ -224,7 +223,7 @@ test "a level is playable only if its solution wins, and is kept either way" wit
 
 test "every reply about a level says why its chain reaction was stopped" with scenarios {
   with_server(() => {
-    (lee, ann) = open_studio()
+    (lee, ann) = open_studio(mine_json)  // This game has rocks too.
     restless = mine_json
       .replace(`"win"`, `"step_limit": 2, "win"`)
       .replace(
@@ -258,9 +257,9 @@ test "publishing rules replays every level" with scenarios {
     (lee, ann) = open_studio()
     (walk, push) = (submit(ann, "Walk", "@.G", "RR"), submit(ann, "Push", "@C. #G#", "RD"))
     expect is_playable(ann, walk) and is_playable(ann, push)
-    expect lee.put("/rules", proposal(1, heavy_crates())).status() == 200
+    expect lee.put("/rules", proposal(1, heavy_crates)).status() == 200
     expect is_playable(ann, walk) and not is_playable(ann, push)
-    expect lee.put("/rules", proposal(2, mine_json)).status() == 200
+    expect lee.put("/rules", proposal(2, example_rules)).status() == 200
     expect is_playable(ann, walk) and is_playable(ann, push)
   })
 }
@@ -270,7 +269,7 @@ test "whatever fails, the rules and the verdicts change together" with scenarios
   with_server(() => {
     (lee, ann) = open_studio()
     ids = List.filled_by(3, _ => submit(ann, "Push", "@C. #G#", "RD"))
-    reply = simulate(() => lee.put("/rules", proposal(1, heavy_crates())))
+    reply = simulate(() => lee.put("/rules", proposal(1, heavy_crates)))
 
     version = ann.get("/rules").int_at("version")
     if reply.end is :status(200) { expect version == 2 }
@@ -404,7 +403,7 @@ test "a deleted page's next doesn't depend on the verdicts after it" (wins: [Boo
 
 test "a replay shows each board, and is the same after a restart" with scenarios {
   with_server(() => {
-    (_, ann) = open_studio()
+    (_, ann) = open_studio(mine_json)  // This game has rocks too.
     id = submit(ann, "Rock", "o.. @.G ...", "RR")
     replay = ann.get("/levels/{id}/replay")
     expect replay.int_at("frames.size") == 3
@@ -447,11 +446,11 @@ test "a preview reports what would break, changes nothing, and matches the publi
     (lee, ann) = open_studio()
     push = submit(ann, "Push", "@.C. ##G#", "RRD")
     _ = submit(ann, "Walk", "@.G", "RR")
-    expect ann.post("/rules/preview", proposal(1, heavy_crates())).status() == 403
-    expect lee.post("/rules/preview", proposal(0, heavy_crates())).status() == 409
+    expect ann.post("/rules/preview", proposal(1, heavy_crates)).status() == 403
+    expect lee.post("/rules/preview", proposal(0, heavy_crates)).status() == 409
 
     saved = stored_rows()
-    preview = lee.post("/rules/preview", proposal(1, heavy_crates()))
+    preview = lee.post("/rules/preview", proposal(1, heavy_crates))
     expect stored_rows() == saved and stored_rows("levels").size == 2
     expect preview.int_at("report.levels_replayed") == 2
     expect preview.int_at("report.broken.size") == 1
@@ -462,14 +461,14 @@ test "a preview reports what would break, changes nothing, and matches the publi
     expect preview.text_at("report.broken.0.first_difference.after.board.0") == ".@C."
     expect ann.get("/rules").int_at("version") == 1 and is_playable(ann, push)
 
-    published = lee.put("/rules", proposal(1, heavy_crates()))
+    published = lee.put("/rules", proposal(1, heavy_crates))
     expect published.json_at("report") == preview.json_at("report")
   })
 }
 
 test "a preview reports early wins and runaway chain reactions" with scenarios {
   with_server(() => {
-    (lee, ann) = open_studio()
+    (lee, ann) = open_studio(mine_json)  // This game has rocks too.
     (early, endless) =
       (submit(ann, "Two gems", "@GG", "RR"), submit(ann, "Rock", "@G.G oC##", "RRR"))
     ruleset = mine_json
@@ -493,7 +492,7 @@ test "levels that are saved while the rules change are judged by the new rules" 
     push = level("Push", "@C. #G#", "RD")
     replies = simulate(only: [], () => tasks.map_index(3, i => match i {
       0 => ann.post("/levels", push)
-      1 => lee.put("/rules", proposal(1, heavy_crates()))
+      1 => lee.put("/rules", proposal(1, heavy_crates))
       else => ann.put("/levels/{revised}", push)
     }))
 
@@ -514,7 +513,7 @@ test "a proposal for the version that's being published is judged against that v
   with_server(() => {
     (lee, ann) = open_studio()
     push = submit(ann, "Push", "@C. #G#", "RD")
-    bodies = [proposal(2, mine_json), proposal(1, heavy_crates())]
+    bodies = [proposal(2, example_rules), proposal(1, heavy_crates)]
     replies = simulate(only: [], () => tasks.map_index(2, i => lee.put("/rules", bodies[i])))
 
     expect replies[1].text_at("report.broken.0.id") == push
@@ -530,7 +529,7 @@ test "a publishing that's sent again with its idempotency key gets the first rep
   with_server(() => {
     lee = hire("lee", "lead").with_header("idempotency-key", "k")
     for _ in 0..2 {
-      expect lee.put("/rules", proposal(0, mine_json)).int_at("version") == 1
+      expect lee.put("/rules", proposal(0, example_rules)).int_at("version") == 1
     }
   })
 }
@@ -547,7 +546,7 @@ test "requests that are sent at once with one key make one change, and get one r
       1 => with_key.put("/levels/{wall}", level("Walk", "@G", "R"))
       2 => restore(with_key, pit)
       3 => repair(with_key, detour)
-      else => with_key.put("/rules", proposal(2, example_rules()))
+      else => with_key.put("/rules", proposal(2, example_rules))
     }))
 
     for reply in replies {
@@ -629,7 +628,7 @@ test "nobody outside the studio can tell what's in it, even if they once worked 
     expect set_role(lee, "bo", "outsider").status() == 204
 
     outsiders = [eve, leaver, anonymous()]
-    _ = worlds.secretly(owner: lee, outsiders, () => lee.put("/rules", proposal(0, mine_json)))
+    _ = worlds.secretly(owner: lee, outsiders, () => lee.put("/rules", proposal(0, example_rules)))
     finale = worlds.secretly(
       owner: lee,
       outsiders,
@@ -657,7 +656,7 @@ test "only a lead previews or publishes a rule, of any trigger and direction" wi
       for direction in Orientation.all {
         kind = "\"on\": \"{on.name}\", \"direction\": \"{direction.name}\""
         version = lee.get("/rules").int_at("version")
-        body = proposal(version, mine_json.replace(`"on": "chain", "direction": "down"`, kind))
+        body = proposal(version, example_rules.replace(`"on": "chain", "direction": "down"`, kind))
         for (client, status) in refused {
           expect client.post("/rules/preview", body).status() == status
           expect client.post("/rules/preview?search=true&board_limit=9", body).status() == status
@@ -715,7 +714,7 @@ test "a search reports its first runaway chain reaction" with scenarios {
     rules = `{"name": "press", "on": "move", "before": "@S", "after": "@A"},`
       + `{"name": "on", "on": "chain", "direction": "right", "before": "A", "after": "B"},`
       + `{"name": "off", "on": "chain", "direction": "right", "before": "B", "after": "A"},`
-    blinking = example_rules()
+    blinking = example_rules
       .replace(`"tiles": [`, `"tiles": [` + tiles)
       .replace(`"rules": [`, `"rules": [` + rules)
     expect lee.put("/rules", proposal(1, blinking)).status() == 200
@@ -842,7 +841,7 @@ test "a repair never undoes what others do at the same time" with scenarios {
       match other {
         "revise" => lee.put(path, level("Revised", "@C. .G.", "DUDR"))
         "delete" => lee.delete(path)
-        "publish" => lee.put("/rules", proposal(2, example_rules()))
+        "publish" => lee.put("/rules", proposal(2, example_rules))
         else => repair(lee, detour)
       }
     }))
@@ -878,7 +877,7 @@ test "a preview that searches says whether each broken level is lost" with scena
   with_server(() => {
     Example { lee, pit, detour, .. } = open_example()
     saved = stored_rows()
-    reply = preview(lee, heavy_example_rules(), "search=true")
+    reply = preview(lee, heavy_crates, "search=true")
     expect stored_rows() == saved and reply.int_at("report.broken.size") == 2
     expect reply.text_at("report.broken.0.id") == pit
     expect reply.json_at("report.broken.0.search") == `{"outcome":"unsolvable"}`
@@ -892,10 +891,10 @@ test "a preview that searches says whether each broken level is lost" with scena
       .replace(`,"shortcuts":[],"undecided":[]`, "")
     expect reply.contains(`"shortcuts":[],"undecided":[]`)
     for query in ["", "search=false", "board_limit=5"] {
-      expect preview(lee, heavy_example_rules(), query).json_at("report") == plain
+      expect preview(lee, heavy_crates, query).json_at("report") == plain
     }
 
-    published = lee.put("/rules?search=true", proposal(1, heavy_example_rules()))
+    published = lee.put("/rules?search=true", proposal(1, heavy_crates))
     expect published.json_at("report") == plain
   })
 }
@@ -904,7 +903,7 @@ test "a preview that searches lists shortcuts, and the levels that it gave up on
   with_server(() => {
     Example { lee, wall, .. } = open_example()
     jump = `{"name": "jump", "on": "move", "before": "@#.", "after": ".#@"}, {"name": "fall"`
-    jumping = example_rules().replace(`{"name": "fall"`, jump)
+    jumping = example_rules.replace(`{"name": "fall"`, jump)
     old_lists = `{"levels_replayed":3,"broken":[],"won_early":[],"fixed":[],"changed":[],`
     entry = `[{"id":"` + wall + `","title":"Wall","author":"` + member_id("ann") + `","before":`
     after = `,"after":{"outcome":"solved","solution":"RR"}}]`
@@ -923,15 +922,15 @@ test "a preview refuses a bad search or limit, and another version" with scenari
   with_server(() => {
     lee = open_example().lee
     for query in ["search=maybe", "search=", "search=1", "search=on", "search=TRUE"] {
-      expect preview(lee, example_rules(), query).status() == 400
+      expect preview(lee, example_rules, query).status() == 400
     }
 
     for query in bad_limits {
-      expect preview(lee, example_rules(), query).status() == 400
-      expect preview(lee, example_rules(), "search=true&{query}").status() == 400
+      expect preview(lee, example_rules, query).status() == 400
+      expect preview(lee, example_rules, "search=true&{query}").status() == 400
     }
 
-    expect lee.post("/rules/preview?search=true", proposal(0, example_rules())).status() == 409
+    expect lee.post("/rules/preview?search=true", proposal(0, example_rules)).status() == 409
   })
 }
 
@@ -952,9 +951,9 @@ test "a deleted level is kept, but is out of the way" with scenarios {
     }
 
     for reply in [
-      preview(lee, heavy_example_rules(), ""),
-      preview(lee, heavy_example_rules(), "search=true"),
-      lee.put("/rules", proposal(1, heavy_example_rules())),
+      preview(lee, heavy_crates, ""),
+      preview(lee, heavy_crates, "search=true"),
+      lee.put("/rules", proposal(1, heavy_crates)),
     ] {
       expect reply.int_at("report.levels_replayed") == 2 and not reply.contains(pit)
       expect reply.int_at("report.broken.size") == 1
@@ -992,7 +991,7 @@ test "the deleted list has verdicts under the current rules" with scenarios {
     delete_all(ann, [pit, detour, wall])
     expect ann.get("/levels?deleted=true").body == shown
 
-    for version, (ruleset, unplayable) in [(example_rules(), 0), (heavy_example_rules(), 2)] {
+    for version, (ruleset, unplayable) in [(example_rules, 0), (heavy_crates, 2)] {
       expect lee.put("/rules", proposal(2 + version, ruleset)).status() == 200
       expect listed_ids(ann, "deleted=true&playable=false") == [pit, detour][..unplayable]
       expect listed_ids(ann, "deleted=true&playable=true") == [pit, detour, wall][unplayable..]
@@ -1087,7 +1086,7 @@ test "a deleted level comes back as it was, in its old place" with scenarios {
 test "a restored level is judged by the current rules" with scenarios {
   with_server(() => {
     Example { lee, ann, detour, .. } = open_example()
-    for i, (ruleset, playable) in [(heavy_example_rules(), false), (example_rules(), true)] {
+    for i, (ruleset, playable) in [(heavy_crates, false), (example_rules, true)] {
       delete_all(ann, [detour])
       expect lee.put("/rules", proposal(1 + i, ruleset)).status() == 200
       expect restore(ann, detour).json_at("verdict.playable") == "{playable}"
@@ -1210,7 +1209,7 @@ test "a restore is right whatever others do at the same time" with scenarios {
       match other {
         "restore" => restore(lee, detour)
         "delete" => lee.delete("/levels/{detour}")
-        else => lee.put("/rules", proposal(1, heavy_example_rules()))
+        else => lee.put("/rules", proposal(1, heavy_crates))
       }
     }))
 
@@ -1295,7 +1294,7 @@ test "whatever fails in a restore, the level is in just one list" with scenarios
 fn set_up_team(name: Str) -> Customer {
   admin = hire("{name}-admin", "admin")
   (lead, author) = (hire("{name}-lead", "lead"), hire("{name}-author", "author"))
-  expect lead.put("/rules", proposal(lead.get("/rules").int_at("version"), mine_json)).status()
+  expect lead.put("/rules", proposal(lead.get("/rules").int_at("version"), example_rules)).status()
     == 200
 
   // These have every optional field too.

@@ -100,31 +100,29 @@ pub fn listed_ids(client: TestClient, query: Str) -> List<Text> {
 
 pub fn deleted_ids(client: TestClient) -> List<Text> { listed_ids(client, "deleted=true") }
 
-// ## Studios to start from
+// ## The sample studio
+// Each `open_` function builds on the one before it, so use the first that has what a scene needs.
 
-// Hires a lead, who publishes the sample game as version 1, and an author.
-pub fn open_studio() -> (TestClient, TestClient) {
+// The rules of README.md's example. The player pushes crates, which fall, and collects every gem.
+pub const example_rules: Text = mine_json
+  .replace(`{"name": "rock", "symbol": "o"},`, "")
+  .replace(`"o.", "after": ".o"`, `"C.", "after": ".C"`)
+
+// The same, except that crates can't be pushed.
+pub const heavy_crates: Text = example_rules.replace(`".@C"`, `"@C."`)
+
+// Returns Lee, a lead who has published the rules as version 1, and Ann, an author.
+pub fn open_studio(ruleset: Str = example_rules) -> (TestClient, TestClient) {
   lee = hire("lee", "lead")
-  expect lee.put("/rules", proposal(0, mine_json)).status() == 200
+  expect lee.put("/rules", proposal(0, ruleset)).status() == 200
   (lee, hire("ann", "author"))
 }
 
-// The sample game, except that crates can't be pushed.
-pub fn heavy_crates() -> Text { mine_json.replace(`".@C"`, `"@C."`) }
-
-// The rules of README.md's example, in which it's the crates that fall.
-pub fn example_rules() -> Text {
-  mine_json.replace(`"o.", "after": ".o"`, `"C.", "after": ".C"`)
-}
-
-pub fn heavy_example_rules() -> Text { example_rules().replace(`".@C"`, `"@C."`) }
-
 pub data Example { lee: TestClient, ann: TestClient, pit: Text, detour: Text, wall: Text }
 
-// Publishes those rules as version 1, and has Ann store three playable levels.
+// Ann has also stored three playable levels.
 pub fn open_example() -> Example {
-  (lee, ann) = (hire("lee", "lead"), hire("ann", "author"))
-  expect lee.put("/rules", proposal(0, example_rules())).status() == 200
+  (lee, ann) = open_studio()
   pit = submit(ann, "Pit", "@.C.G ###.#", "RRRR")
   detour = submit(ann, "Detour", "@C. .G.", "RD")
   wall = submit(ann, "Wall", "@#.G ....", "DRRRU")
@@ -132,9 +130,9 @@ pub fn open_example() -> Example {
   Example { lee, ann, pit, detour, wall }
 }
 
-// The example once crates can't be pushed, which breaks Pit and Detour.
+// Lee has also published heavy crates as version 2, which breaks Pit and Detour.
 pub fn open_broken_example() -> Example {
   example = open_example()
-  expect example.lee.put("/rules", proposal(1, heavy_example_rules())).status() == 200
+  expect example.lee.put("/rules", proposal(1, heavy_crates)).status() == 200
   example
 }
