@@ -36,28 +36,6 @@ test "logging out ends the session" with scenarios {
   })
 }
 
-test "nobody gives a role above their own, or changes a superior's" with scenarios {
-  with_server(() => {
-    (lee, ann) = (hire("lee", "lead"), hire("ann", "author"))
-    expect set_role(ann, "ann", "lead").status() == 403
-    expect set_role(lee, "ann", "admin").status() == 403
-    expect set_role(lee, "boss", "author").status() == 403
-    expect set_role(log_in("boss"), "lee", "author").status() == 204
-    expect lee.put("/members/nobody/role", `{"role":"author"}`).status() == 403
-    expect log_in("boss").put("/members/nobody/role", `{"role":"author"}`).status() == 404
-  })
-}
-
-test "an admin can make another, who can demote a lead" with scenarios {
-  with_server(() => {
-    (ada, lee) = (hire("ada", "admin"), hire("lee", "lead"))
-    expect set_role(lee, "ada", "outsider").status() == 403
-    expect set_role(ada, "lee", "author").status() == 204
-    expect lee.put("/rules", proposal(0, example_rules)).status() == 403
-    expect ada.put("/rules", proposal(0, example_rules)).status() == 200
-  })
-}
-
 test "an admin is removed by another, and a restart doesn't bring them back" with scenarios {
   with_server(() => {
     (boss, ann, bob) = (log_in("boss"), hire("ann", "admin"), hire("bob", "lead"))
@@ -101,6 +79,17 @@ test "each role changes just the roles that it may, and never its own" with scen
       expect listed.text_at("members.1.role") == by.name
       expect listed.text_at("members.2.role") == if is_allowed { to.name } else { from.name }
     }
+  })
+}
+
+test "a new admin has a lead's powers at once, and a demoted lead loses them" with scenarios {
+  with_server(() => {
+    (ada, lee) = (hire("ada", "admin"), hire("lee", "lead"))
+    expect set_role(ada, "lee", "author").status() == 204
+    expect lee.put("/rules", proposal(0, example_rules)).status() == 403
+    expect ada.put("/rules", proposal(0, example_rules)).status() == 200
+    expect set_role_by_id(lee, "nobody", "author").status() == 403
+    expect set_role_by_id(ada, "nobody", "author").status() == 404
   })
 }
 
