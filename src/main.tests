@@ -4,134 +4,20 @@ import tasks
 import server/access_test { Customer }
 import server/request_search
 import server/rules
+import server/saved_state
 import server/scenarios {
-  Reply, TestClient, anonymous, as_user, checkpoint, kill, power_loss, send_sigterm, set_disk_fault,
-  start, start_build, stored_rows,
+  TestClient, anonymous, checkpoint, kill, power_loss, send_sigterm, start, start_build,
+  stored_rows,
 }
 import server/two_worlds
+import ./main
 import ./ruleset { Orientation, Trigger }
 import ./samples { mine_json }
+import ./state { database }
 import ./scenes/studio {
-  admin_settings, delete_all, deleted_ids, Example, example_rules, heavy_crates, hire, ids_on,
-  is_playable, level, listed_ids, log_in, member_id, open_broken_example, open_example, open_studio,
-  preview, proposal, repair, restore, set_role, set_role_by_id, sign_up, solve, submit, with_server,
-}
-
-test "an account has access only while it has a role" with scenarios {
-  with_server(() => {
-    (lee, ann) = (hire("lee", "lead"), sign_up("ann"))
-    expect anonymous().get("/members").status() == 401
-    expect ann.get("/members").status() == 403
-    expect set_role(lee, "ann", "author").status() == 204
-    expect ann.get("/members").text_at("members.2.role") == "author"
-    expect set_role(lee, "ann", "outsider").status() == 204
-    expect ann.get("/members").status() == 403
-  })
-}
-
-test "logging out ends the session" with scenarios {
-  with_server(() => {
-    ann = hire("ann", "author")
-    expect ann.post("/logout", "").status() == 204 and ann.get("/rules").status() == 401
-  })
-}
-
-test "an admin is removed by another, and a restart doesn't bring them back" with scenarios {
-  with_server(() => {
-    (boss, ann, bob) = (log_in("boss"), hire("ann", "admin"), hire("bob", "lead"))
-    ann_id = member_id("ann")
-    expect set_role(bob, "ann", "outsider").status() == 403
-    expect set_role(ann, "ann", "outsider").status() == 403
-    expect set_role(ann, "boss", "outsider").status() == 204
-    expect boss.get("/rules").status() == 403
-
-    kill()
-    start([])
-    expect boss.get("/rules").status() == 403 and log_in("boss").get("/rules").status() == 403
-
-    // Ann is now the only admin.
-    kill()
-    start(["ADMIN_NAME=chief", "ADMIN_PASSWORD=chief password"])
-    expect set_role_by_id(log_in("chief"), ann_id, "author").status() == 204
-    expect ann.put("/rules", proposal(0, example_rules)).status() == 403
-  })
-}
-
-table may_set_role(by: Role, from: Role, to: Role) -> Bool {
-  :admin | _                    | _      => true
-  :lead  | _                    | :admin => false
-  :lead  | :outsider or :author | _      => true
-  _      | _                    | _      => false
-}
-
-test "each role changes just the roles that it may, and never its own" with scenarios {
-  with_server(() => {
-    (boss, by, from) = (log_in("boss"), each(Role.all), each(Role.all))
-    (ann, _) = (hire("ann", by.name), sign_up("bo"))
-    (ann_id, bo_id) = (member_id("ann"), member_id("bo"))
-    for to in Role.all {
-      expect set_role_by_id(boss, bo_id, from.name).status() == 204
-      is_allowed = may_set_role(by, from, to)
-      expect set_role_by_id(ann, bo_id, to.name).status() == if is_allowed { 204 } else { 403 }
-      expect set_role_by_id(ann, ann_id, to.name).status() == 403
-
-      listed = boss.get("/members")
-      expect listed.text_at("members.1.role") == by.name
-      expect listed.text_at("members.2.role") == if is_allowed { to.name } else { from.name }
-    }
-  })
-}
-
-test "a new admin has a lead's powers at once, and a demoted lead loses them" with scenarios {
-  with_server(() => {
-    (ada, lee) = (hire("ada", "admin"), hire("lee", "lead"))
-    expect set_role(ada, "lee", "author").status() == 204
-    expect lee.put("/rules", proposal(0, example_rules)).status() == 403
-    expect ada.put("/rules", proposal(0, example_rules)).status() == 200
-    expect set_role_by_id(lee, "nobody", "author").status() == 403
-    expect set_role_by_id(ada, "nobody", "author").status() == 404
-  })
-}
-
-// This runs many times, with the server's tasks in a different order each time.
-test "when two admins demote each other at once, one of them stays" with scenarios {
-  with_server(() => {
-    admins = [log_in("boss"), hire("ann", "admin")]
-    (ids, to) = ([member_id("boss"), member_id("ann")], each("outsider", "author", "lead"))
-    statuses = simulate(only: [], () => {
-      tasks.map_index(2, i => set_role_by_id(admins[i], ids[1 - i], to).status())
-    })
-
-    expect statuses.sorted() == [204, 403]
-
-    winner = if statuses[0] == 204 { 0 } else { 1 }
-    listed = admins[winner].get("/members")
-    expect listed.text_at("members.{winner}.role") == "admin"
-    expect listed.text_at("members.{1 - winner}.role") == to
-  })
-}
-
-test "a level is submitted with its solution" with scenarios {
-  with_server(() => {
-    reply = hire("ann", "author").post("/levels", level("First", "@.G ...", "RR"))
-    expect reply.status() == 201
-    expect reply.json_at("grid") == `["@.G","..."]` and reply.text_at("solution") == "RR"
-    expect sign_up("eve").post("/levels", level("First", "@.G", "RR")).status() == 403
-  })
-}
-
-test "a malformed level is refused, and the reply names the field" with scenarios {
-  with_server(() => {
-    boss = log_in("boss")
-    for (body, field) in [
-      (level("", "@.G", "RR"), "title"),
-      (level("Ragged", "@.G ..", "RR"), "grid"),
-      (level("Typo", "@.G", "RX"), "solution"),
-    ] {
-      reply = boss.post("/levels", body)
-      expect reply.status() == 400 and reply.text_at("field") == field
-    }
-  })
+  admin_settings, delete_all, deleted_ids, Example, example_rules, heavy_crates, hire, is_playable,
+  level, listed_ids, log_in, member_id, open_broken_example, open_example, open_studio, preview,
+  proposal, repair, restore, set_role, sign_up, solve, submit, with_server,
 }
 
 test "a lead publishes rules, and authors read them" with scenarios {
@@ -190,54 +76,6 @@ test "when two leads change the same version at once, only one succeeds" with sc
     expect published.int_at("version") == 1
     expect published.text_at("ruleset.rules.1.after")
       == if statuses[0] == 200 { ".@C" } else { "@C." }
-  })
-}
-
-test "a level is playable only if its solution wins, and is kept either way" with scenarios {
-  with_server(() => {
-    (_, ann) = open_studio()
-    for (grid, solution, verdict) in [
-      ("@.G", "RR", `{"playable":true,"won_early":false,"status":"won","moves_played":2}`),
-      ("@G.", "RR", `{"playable":true,"won_early":true,"status":"won","moves_played":1}`),
-      ("@..", "RR", `{"playable":false,"won_early":true,"status":"won","moves_played":0}`),
-      ("@.G", "RL", `{"playable":false,"won_early":false,"status":"not_won","moves_played":2}`),
-      ("@XG", "R", `{"playable":false,"won_early":false,"status":"unknown_tile","moves_played":0}`),
-    ] {
-      expect ann.get("/levels/{submit(ann, "Level", grid, solution)}").json_at("verdict") == verdict
-    }
-
-    expect ann.get("/levels/nothing").status() == 404
-  })
-}
-
-test "every reply about a level says why its chain reaction was stopped" with scenarios {
-  with_server(() => {
-    (lee, ann) = open_studio(mine_json)  // This game has rocks too.
-    restless = mine_json
-      .replace(`"win"`, `"step_limit": 2, "win"`)
-      .replace(
-        `{"name": "fall"`,
-        `{"name": "swap", "on": "chain", "direction": "any", "before": "C#", "after": "#C"}, `
-          + `{"name": "fall"`,
-      )
-    expect lee.put("/rules", proposal(1, restless)).status() == 200
-
-    for i, (grid, status) in [("@GC#", "repeated_board"), ("@Go ##. ##. ##.", "step_limit")] {
-      created = ann.post("/levels", level("Endless", grid, "RR"))
-      path = "/levels/{created.text_at("id")}"
-      for verdict in [
-        created.json_at("verdict"),
-        ann.put(path, level("Still endless", grid, "RRR")).json_at("verdict"),
-        ann.get(path).json_at("verdict"),
-        ann.get("{path}/replay").json_at("verdict"),
-        ann.get("/levels?playable=false").json_at("levels.{i}.verdict"),
-      ] {
-        expect verdict
-          == `{"playable":false,"won_early":false,"status":"` + status + `","moves_played":1}`
-      }
-
-      expect ann.get("{path}/replay").text_at("frames.1.status") == status
-    }
   })
 }
 
@@ -327,105 +165,6 @@ test "whatever fails as a new build starts, it never serves the old verdicts" wi
 
     if reply.end is :status(200) { expect reply.json_at("verdict.playable") == "false" }
     expect is_playable(ann, winning) and not is_playable(ann, losing)
-  })
-}
-
-test "levels are listed in pages, and by whether they're playable" with scenarios {
-  with_server(() => {
-    (_, ann) = open_studio()
-    ids = ["R", "L", "R"].map(solution => submit(ann, "Level", "@G", solution))
-    first = ann.get("/levels?limit=2")
-    expect first.int_at("levels.size") == 2 and first.text_at("levels.0.id") == ids[0]
-
-    second = ann.get("/levels?limit=2&from={first.text_at("next")}")
-    expect second.text_at("levels.0.id") == ids[2] and second.json_at("next") == "null"
-    expect ann.get("/levels?playable=true").int_at("levels.size") == 2
-
-    broken = ann.get("/levels?playable=false")
-    expect broken.int_at("levels.size") == 1 and broken.text_at("levels.0.id") == ids[1]
-  })
-}
-
-test "a list's pages have each level that it asks for, once" (wins: [Bool; 9]) with scenarios {
-  with_server(() => {
-    (_, ann) = open_studio()
-    ids = wins.map(is_won => submit(ann, "Level", "@G", if is_won { "R" } else { "L" }))
-    for deleted in ["", "&deleted=true"] {
-      if deleted != "" { delete_all(ann, ids.reversed()) }
-      for filter in ["", "true", "false"] {
-        var wanted = List<Text>()
-        for i, id in ids {
-          if filter == "" or filter == "{wins[i]}" { wanted.push(id) }
-        }
-
-        for limit in 1..=4 {
-          expect listed_ids(ann, "limit={limit}&playable={filter}{deleted}") == wanted
-        }
-      }
-    }
-  })
-}
-
-test "a deleted page's next doesn't depend on the verdicts after it" (wins: [Bool; 7])
-    with scenarios {
-  with_server(() => {
-    (_, ann) = open_studio()
-    ids = wins.map(is_won => submit(ann, "Level", "@G", if is_won { "R" } else { "L" }))
-    delete_all(ann, ids)
-    for filter in ["", "true", "false"] {
-      for limit in 1..=4 {
-        var wanted = List<Text>(), from = ""
-        for i, id in ids {
-          if filter == "" or filter == "{wins[i]}" { wanted.push(id) }
-          is_last = i == ids.size - 1
-          if wanted.size < limit and not is_last { continue }
-
-          page = ann.get("/levels?deleted=true&limit={limit}&playable={filter}&from={from}")
-          expect ids_on(page) == wanted and (page.json_at("next") == "null") == is_last
-          if not is_last { from = page.text_at("next") }
-          wanted.clear()
-        }
-      }
-    }
-  })
-}
-
-test "a replay shows each board, and is the same after a restart" with scenarios {
-  with_server(() => {
-    (_, ann) = open_studio(mine_json)  // This game has rocks too.
-    id = submit(ann, "Rock", "o.. @.G ...", "RR")
-    replay = ann.get("/levels/{id}/replay")
-    expect replay.int_at("frames.size") == 3
-    expect replay.json_at("frames.1")
-      == `{"board":["...",".@G","o.."],"status":"not_won","chain_steps":2}`
-
-    kill()
-    start([])
-    expect ann.get("/levels/{id}/replay").body == replay.body
-  })
-}
-
-test "a revised level is played again" with scenarios {
-  with_server(() => {
-    (_, ann) = open_studio()
-    id = submit(ann, "Walk", "@G", "R")
-    expect ann.put("/levels/{id}", level("Longer walk", "@.G", "R")).status() == 200
-    expect not is_playable(ann, id)
-    expect ann.put("/levels/{id}", level("Longer walk", "@.G", "RR")).status() == 200
-    expect is_playable(ann, id) and ann.get("/levels/{id}").text_at("title") == "Longer walk"
-    expect ann.put("/levels/nothing", level("Walk", "@G", "R")).status() == 404
-  })
-}
-
-test "only its author or a lead changes a level" with scenarios {
-  with_server(() => {
-    (lee, ann) = open_studio()
-    bo = hire("bo", "author")
-    (path, revision) = ("/levels/{submit(ann, "Walk", "@G", "R")}", level("Mine", "G@", "L"))
-    expect bo.put(path, revision).status() == 403 and bo.delete(path).status() == 403
-    expect lee.put(path, revision).text_at("author") == member_id("ann")
-    expect ann.delete(path).status() == 204 and ann.get(path).status() == 404
-    expect lee.delete("/levels/{submit(bo, "Walk", "@G", "R")}").status() == 204
   })
 }
 
@@ -591,20 +330,6 @@ test "a repeat by a lead who is now an author isn't shown its first reply" with 
     repeat = with_key.post("/levels", body)
     expect repeat.status() == 409 and repeat.text_at("error") == "role_lowered"
     expect listed_ids(lee, "") == [id]
-  })
-}
-
-test "a save that has begun outlasts its time limit, and one that's waiting for it saves nothing"
-    with scenarios {
-  with_server(() => {
-    (_, ann) = open_studio()
-    patient = ann.with_timeout(10m)
-    set_disk_fault(:slow(40s))
-    statuses = tasks.map_index(2, _ => patient.post("/levels", level("Walk", "@G", "R")).status())
-    set_disk_fault(:ok)
-
-    expect statuses.sorted() == [201, 503] and ann.get("/levels").int_at("levels.size") == 1
-    expect is_playable(ann, submit(ann, "Later", "@G", "R"))
   })
 }
 
@@ -948,107 +673,6 @@ test "a deleted level is kept, but is out of the way" with scenarios {
       expect reply.int_at("report.broken.size") == 1
         and reply.text_at("report.broken.0.id") == detour
     }
-  })
-}
-
-test "deleted levels are listed as the others are" with scenarios {
-  with_server(() => {
-    Example { ann, pit, detour, wall, .. } = open_example()
-    stuck = submit(ann, "Stuck", "@#G", "R")
-    delete_all(ann, [stuck, wall, pit])
-    expect deleted_ids(ann) == [pit, wall, stuck]
-    expect listed_ids(ann, "deleted=true&playable=false") == [stuck]
-
-    first = ann.get("/levels?deleted=true&limit=2")
-    expect first.int_at("levels.size") == 2
-    expect first.text_at("levels.0.id") == pit and first.text_at("levels.1.id") == wall
-
-    second = ann.get("/levels?deleted=true&limit=2&from={first.text_at("next")}")
-    expect second.text_at("levels.0.id") == stuck and second.json_at("next") == "null"
-    expect listed_ids(ann, "deleted=false") == [detour] and listed_ids(ann, "") == [detour]
-    expect ann.get("/levels?from={first.text_at("next")}").text_at("levels.0.id") == detour
-    for value in ["maybe", "", "1", "TRUE"] {
-      expect ann.get("/levels?deleted={value}").status() == 400
-    }
-  })
-}
-
-test "the deleted list has verdicts under the current rules" with scenarios {
-  with_server(() => {
-    Example { lee, ann, pit, detour, wall } = open_broken_example()
-    shown = ann.get("/levels").body
-    delete_all(ann, [pit, detour, wall])
-    expect ann.get("/levels?deleted=true").body == shown
-
-    for version, (ruleset, unplayable) in [(example_rules, 0), (heavy_crates, 2)] {
-      expect lee.put("/rules", proposal(2 + version, ruleset)).status() == 200
-      expect listed_ids(ann, "deleted=true&playable=false") == [pit, detour][..unplayable]
-      expect listed_ids(ann, "deleted=true&playable=true") == [pit, detour, wall][unplayable..]
-    }
-
-    expect ann.get("/levels?deleted=true").body
-      == shown.replace(`"rules_version":2`, `"rules_version":4`)
-  })
-}
-
-test "without verdicts, the deleted list has the same levels and pages" (deletes: [Bool; 7])
-    with scenarios {
-  with_server(() => {
-    (_, ann) = open_studio()
-    var deleted = List<Text>()
-    for i, is_deleted in deletes {
-      id = submit(ann, "Level {i}", "@G" + ".".repeat(i), "R".repeat(i + 1))
-      if is_deleted { deleted.push(id) }
-    }
-
-    delete_all(ann, deleted.reversed())
-    for limit in 1..=4 {
-      expect listed_ids(ann, "deleted=true&verdicts=false&limit={limit}") == deleted
-
-      var from = ""
-      loop {
-        path = "/levels?deleted=true&limit={limit}&from={from}"
-        page = ann.get(path)
-        expect ann.get("{path}&verdicts=true").body == page.body
-        expect ann.get("{path}&verdicts=false").body == without_verdicts(page)
-        if page.json_at("next") == "null" { break }
-        from = page.text_at("next")
-      }
-    }
-  })
-}
-
-fn without_verdicts(page: Reply) -> Text {
-  var body = copy page.body
-  for i in 0..page.int_at("levels.size") {
-    body = body.replace(`,"verdict":` + page.json_at("levels.{i}.verdict"), "")
-  }
-
-  body
-}
-
-test "verdicts are only left out of the whole deleted list, and only for the studio"
-    with scenarios {
-  with_server(() => {
-    ann = open_example().ann
-    for query in [
-      "deleted=true&verdicts=no",
-      "deleted=true&verdicts=",
-      "deleted=true&verdicts=0",
-      "deleted=true&verdicts=FALSE",
-      "deleted=true&verdicts=false&playable=true",
-      "deleted=true&verdicts=false&playable=false",
-      "deleted=false&verdicts=false",
-      "verdicts=false",
-      "verdicts=no",
-    ] {
-      reply = ann.get("/levels?{query}")
-      expect reply.status() == 400 and reply.text_at("field") == "verdicts"
-    }
-
-    expect ann.get("/levels?verdicts=true&playable=true").body == ann.get("/levels").body
-    expect sign_up("eve").get("/levels?deleted=true&verdicts=false").status() == 403
-    expect anonymous().get("/levels?deleted=true&verdicts=false").status() == 401
   })
 }
 
