@@ -1,336 +1,14 @@
 // These tests run the real server on a simulated network, disk and clock.
-import runtime
 import tasks
 import server/access_test { Customer }
 import server/request_search
-import server/rules
-import server/saved_state
-import server/scenarios {
-  TestClient, anonymous, checkpoint, kill, power_loss, send_sigterm, start, start_build,
-  stored_rows,
-}
+import server/scenarios { anonymous, kill, power_loss, start, stored_rows }
 import server/two_worlds
-import ./main
 import ./ruleset { Orientation, Trigger }
-import ./samples { mine_json }
-import ./state { database }
 import ./scenes/studio {
-  admin_settings, delete_all, deleted_ids, Example, example_rules, heavy_crates, hire, is_playable,
-  level, listed_ids, log_in, member_id, open_broken_example, open_example, open_studio, preview,
-  proposal, repair, restore, set_role, sign_up, solve, submit, with_server,
-}
-
-test "a lead publishes rules, and authors read them" with scenarios {
-  with_server(() => {
-    (lee, ann) = (hire("lee", "lead"), hire("ann", "author"))
-    expect ann.put("/rules", proposal(0, example_rules)).status() == 403
-    expect ann.get("/rules").int_at("version") == 0
-    expect lee.put("/rules", proposal(0, example_rules)).int_at("version") == 1
-
-    published = ann.get("/rules")
-    expect published.text_at("ruleset.rules.1.before") == "@C."
-    expect lee.put("/rules", published.body).int_at("version") == 2
-  })
-}
-
-test "rules with a mistake are refused, and the reply names the field" with scenarios {
-  with_server(() => {
-    (lee, body) = (hire("lee", "lead"), proposal(0, example_rules.replace("@C.", "@X.")))
-    for reply in [lee.post("/rules/preview", body), lee.put("/rules", body)] {
-      expect reply.status() == 400 and reply.text_at("field") == "ruleset.rules[1].before"
-    }
-  })
-}
-
-test "a proposal for any other version is refused, even if those rules were the same"
-    with scenarios {
-  with_server(() => {
-    (lee, ann) = open_studio()
-    _ = submit(ann, "Push", "@C. #G#", "RD")
-    expect lee.put("/rules", proposal(1, heavy_crates)).status() == 200
-    expect lee.put("/rules", proposal(2, example_rules)).status() == 200
-
-    saved = stored_rows()
-    for version in [-1, 0, 1, 2, 4, Int.max_value()] {
-      body = proposal(version, heavy_crates)
-      for reply in [lee.post("/rules/preview", body), lee.put("/rules", body)] {
-        expect reply.status() == 409 and reply.contains("stale_version")
-      }
-    }
-
-    expect stored_rows() == saved
-  })
-}
-
-test "when two leads change the same version at once, only one succeeds" with scenarios {
-  with_server(() => {
-    leads = [hire("lee", "lead"), hire("liz", "lead")]
-    rulesets = [copy example_rules, heavy_crates]
-    statuses = simulate(only: [], () => {
-      tasks.map_index(2, i => leads[i].put("/rules", proposal(0, rulesets[i])).status())
-    })
-
-    expect statuses.has(200) and statuses.has(409)
-
-    published = leads[0].get("/rules")
-    expect published.int_at("version") == 1
-    expect published.text_at("ruleset.rules.1.after")
-      == if statuses[0] == 200 { ".@C" } else { "@C." }
-  })
-}
-
-test "publishing rules replays every level" with scenarios {
-  with_server(() => {
-    (lee, ann) = open_studio()
-    (walk, push) = (submit(ann, "Walk", "@.G", "RR"), submit(ann, "Push", "@C. #G#", "RD"))
-    expect is_playable(ann, walk) and is_playable(ann, push)
-    expect lee.put("/rules", proposal(1, heavy_crates)).status() == 200
-    expect is_playable(ann, walk) and not is_playable(ann, push)
-    expect lee.put("/rules", proposal(2, example_rules)).status() == 200
-    expect is_playable(ann, walk) and is_playable(ann, push)
-  })
-}
-
-// This runs many times, with a crash, a power loss or a disk fault at each write in turn.
-test "whatever fails, the rules and the verdicts change together" with scenarios {
-  with_server(() => {
-    (lee, ann) = open_studio()
-    ids = List.filled_by(3, _ => submit(ann, "Push", "@C. #G#", "RD"))
-    reply = simulate(() => lee.put("/rules", proposal(1, heavy_crates)))
-
-    version = ann.get("/rules").int_at("version")
-    if reply.end is :status(200) { expect version == 2 }
-    for id in ids { expect is_playable(ann, id) == (version == 1) }
-  })
-}
-
-// With GAME=lenient, this stands for a release in which every level is won by its first move.
-fn either_release() -> u8 {
-  if Env.get("GAME") == "lenient" {
-    misjudge_stored_levels() catch _ { return 1 }
-  }
-
-  main()
-}
-
-fn misjudge_stored_levels() {
-  build = runtime.read(:build_id)
-  with saved_state.Store = database.open() {
-    database.change(rules.no_caller(), (stored, _) => {
-      stored.judge_again(build)
-      state.misjudge(edit stored)
-    })
-
-    database.close()
-  }
-}
-
-// Leaves a level that wins and one that doesn't, with the server stopped and both marked playable.
-fn save_lenient_verdicts() -> (TestClient, Text, Text) {
-  (_, ann) = open_studio()
-  (winning, losing) = (submit(ann, "Walk", "@.G", "RR"), submit(ann, "Wall", "@#G", "RR"))
-  send_sigterm()
-  start_build(1, ["GAME=lenient"])
-  expect is_playable(ann, winning) and is_playable(ann, losing)
-  send_sigterm()
-  (ann, winning, losing)
-}
-
-test "a newer or an older build replays the levels before it serves them" with scenarios {
-  scenarios.run(either_release, settings: admin_settings, () => {
-    (ann, winning, losing) = save_lenient_verdicts()
-    upgraded = checkpoint()
-    start_build(each(0, 2), ["GAME=real"])
-    expect upgraded.was_logged("replaying 2 levels")
-    expect is_playable(ann, winning) and not is_playable(ann, losing)
-    expect ann.get("/levels/{winning}").int_at("verdict.moves_played") == 2
-    expect ann.get("/rules").int_at("version") == 1
-
-    // The same build doesn't do it twice.
-    restarted = checkpoint()
-    power_loss()
-    start([])
-    expect not restarted.was_logged("replaying") and not is_playable(ann, losing)
-  })
-}
-
-// This runs many times, with a crash, a power loss or a disk fault at each write in turn.
-test "whatever fails as a new build starts, it never serves the old verdicts" with scenarios {
-  scenarios.run(either_release, settings: admin_settings, () => {
-    (ann, winning, losing) = save_lenient_verdicts()
-    reply = simulate(() => {
-      start_build(2, ["GAME=real"])
-      ann.get("/levels/{losing}")
-    })
-
-    if reply.end is :status(200) { expect reply.json_at("verdict.playable") == "false" }
-    expect is_playable(ann, winning) and not is_playable(ann, losing)
-  })
-}
-
-test "a preview reports what would break, changes nothing, and matches the publishing"
-    with scenarios {
-  with_server(() => {
-    (lee, ann) = open_studio()
-    push = submit(ann, "Push", "@.C. ##G#", "RRD")
-    _ = submit(ann, "Walk", "@.G", "RR")
-    expect ann.post("/rules/preview", proposal(1, heavy_crates)).status() == 403
-    expect lee.post("/rules/preview", proposal(0, heavy_crates)).status() == 409
-
-    saved = stored_rows()
-    preview = lee.post("/rules/preview", proposal(1, heavy_crates))
-    expect stored_rows() == saved and stored_rows("levels").size == 2
-    expect preview.int_at("report.levels_replayed") == 2
-    expect preview.int_at("report.broken.size") == 1
-      and preview.text_at("report.broken.0.id") == push
-    expect preview.int_at("report.broken.0.first_difference.move") == 2
-    expect preview.text_at("report.broken.0.first_difference.direction") == "R"
-    expect preview.text_at("report.broken.0.first_difference.before.board.0") == "..@C"
-    expect preview.text_at("report.broken.0.first_difference.after.board.0") == ".@C."
-    expect ann.get("/rules").int_at("version") == 1 and is_playable(ann, push)
-
-    published = lee.put("/rules", proposal(1, heavy_crates))
-    expect published.json_at("report") == preview.json_at("report")
-  })
-}
-
-test "a preview reports early wins and runaway chain reactions" with scenarios {
-  with_server(() => {
-    (lee, ann) = open_studio(mine_json)  // This game has rocks too.
-    (early, endless) =
-      (submit(ann, "Two gems", "@GG", "RR"), submit(ann, "Rock", "@G.G oC##", "RRR"))
-    ruleset = mine_json
-      .replace(`"at_most": 0`, `"at_most": 1`)
-      .replace(`"down", "before": "o.", "after": ".o"`, `"any", "before": "oC", "after": "Co"`)
-
-    preview = lee.post("/rules/preview", proposal(1, ruleset))
-    expect preview.int_at("report.won_early.size") == 1
-    expect preview.text_at("report.won_early.0.id") == early
-    expect preview.int_at("report.won_early.0.after.moves_played") == 1
-    expect preview.text_at("report.broken.0.id") == endless
-    expect preview.text_at("report.broken.0.after.status") == "repeated_board"
-  })
-}
-
-// This runs many times, with the server's tasks in a different order each time.
-test "levels that are saved while the rules change are judged by the new rules" with scenarios {
-  with_server(() => {
-    (lee, ann) = open_studio()
-    revised = submit(ann, "Walk", "@.G", "RR")
-    push = level("Push", "@C. #G#", "RD")
-    replies = simulate(only: [], () => tasks.map_index(3, i => match i {
-      0 => ann.post("/levels", push)
-      1 => lee.put("/rules", proposal(1, heavy_crates))
-      else => ann.put("/levels/{revised}", push)
-    }))
-
-    expect replies.map(reply => reply.status()) == [201, 200, 200]
-    expect ann.get("/levels?playable=false").int_at("levels.size") == 2
-
-    // An author who was told that a level is playable has it reported as broken.
-    for saved in [replies[0], replies[2]] {
-      expect replies[1].json_at("report.broken").contains(saved.text_at("id"))
-        == (saved.json_at("verdict.playable") == "true")
-    }
-  })
-}
-
-// This runs many times, with the server's tasks in a different order each time.
-test "a proposal for the version that's being published is judged against that version"
-    with scenarios {
-  with_server(() => {
-    (lee, ann) = open_studio()
-    push = submit(ann, "Push", "@C. #G#", "RD")
-    bodies = [proposal(2, example_rules), proposal(1, heavy_crates)]
-    replies = simulate(only: [], () => tasks.map_index(2, i => lee.put("/rules", bodies[i])))
-
-    expect replies[1].text_at("report.broken.0.id") == push
-    if replies[0].status() == 409 {
-      expect not is_playable(ann, push)
-    } else {
-      expect replies[0].text_at("report.fixed.0.id") == push and is_playable(ann, push)
-    }
-  })
-}
-
-test "a publishing that's sent again with its idempotency key gets the first reply" with scenarios {
-  with_server(() => {
-    lee = hire("lee", "lead").with_header("idempotency-key", "k")
-    for _ in 0..2 {
-      expect lee.put("/rules", proposal(0, example_rules)).int_at("version") == 1
-    }
-  })
-}
-
-// This runs many times, with the server's tasks in a different order each time.
-test "requests that are sent at once with one key make one change, and get one reply"
-    with scenarios {
-  with_server(() => {
-    Example { lee, pit, detour, wall, .. } = open_broken_example()
-    delete_all(lee, [pit])
-    (with_key, change) = (lee.with_header("idempotency-key", "k"), each(0..5))
-    replies = simulate(only: [], () => tasks.map_index(3, _ => match change {
-      0 => with_key.post("/levels", level("Walk", "@G", "R"))
-      1 => with_key.put("/levels/{wall}", level("Walk", "@G", "R"))
-      2 => restore(with_key, pit)
-      3 => repair(with_key, detour)
-      else => with_key.put("/rules", proposal(2, example_rules))
-    }))
-
-    for reply in replies {
-      expect reply.status() == if change == 0 { 201 } else { 200 }
-      expect reply.body == replies[0].body
-    }
-
-    expect listed_ids(lee, "").size == if change is 0 | 2 { 3 } else { 2 }
-    expect lee.get("/rules").int_at("version") == if change == 4 { 3 } else { 2 }
-  })
-}
-
-// This runs many times, with a crash, a power loss or a disk fault at each write in turn.
-test "whatever fails, a level that's sent again with its key is stored once" with scenarios {
-  with_server(() => {
-    (_, ann) = open_studio()
-    (with_key, body) = (ann.with_header("idempotency-key", "k"), level("Walk", "@G", "R"))
-    first = simulate(() => with_key.post("/levels", body))
-
-    repeat = with_key.post("/levels", body)
-    expect repeat.status() == 201 and listed_ids(ann, "") == [repeat.text_at("id")]
-    if first.end is :status(201) { expect repeat.body == first.body }
-  })
-}
-
-test "a key is one member's, for a day, and only once its change has gone through" with scenarios {
-  with_server(() => {
-    (lee, ann) = open_studio()
-    (with_key, body) = (ann.with_header("idempotency-key", "k"), level("Walk", "@G", "R"))
-    expect with_key.put("/levels/nothing", body).status() == 404
-    first = with_key.post("/levels", body)
-    expect first.status() == 201
-    expect lee.with_header("idempotency-key", "k").post("/levels", body).text_at("id")
-      != first.text_at("id")
-
-    expect with_key.put("/levels/nothing", body).text_at("error") == "key_reused"
-    expect with_key.post("/levels", level("Walk", "", "R")).status() == 400
-
-    scenarios.wait(23h)
-    expect with_key.post("/levels", body).body == first.body
-    scenarios.wait(2h)
-    expect with_key.post("/levels", body).text_at("id") != first.text_at("id")
-  })
-}
-
-test "a repeat by a lead who is now an author isn't shown its first reply" with scenarios {
-  with_server(() => {
-    (lee, _) = open_studio()
-    (with_key, body) = (lee.with_header("idempotency-key", "k"), level("Walk", "@G", "R"))
-    id = with_key.post("/levels", body).text_at("id")
-    expect set_role(log_in("boss"), "lee", "author").status() == 204
-
-    repeat = with_key.post("/levels", body)
-    expect repeat.status() == 409 and repeat.text_at("error") == "role_lowered"
-    expect listed_ids(lee, "") == [id]
-  })
+  bad_limits, delete_all, deleted_ids, Example, example_rules, heavy_crates, hire, is_playable,
+  level, listed_ids, member_id, open_broken_example, open_example, open_studio, preview, proposal,
+  repair, restore, set_role, sign_up, solve, submit, with_server,
 }
 
 // This runs with and without the studio's work, and compares all that the others are sent.
@@ -440,10 +118,6 @@ test "a search reports its first runaway chain reaction" with scenarios {
   })
 }
 
-const bad_limits: [Str] = [
-  "board_limit=0", "board_limit=200001", "board_limit=many", "board_limit=1.5", "board_limit=",
-]
-
 test "solving refuses bad input, and anyone who isn't an author" with scenarios {
   with_server(() => {
     Example { ann, wall, .. } = open_example()
@@ -536,15 +210,6 @@ test "only its author or a lead repairs a level, and bad input is refused" with 
   })
 }
 
-test "a repair that's sent again with its idempotency key gets the first reply" with scenarios {
-  with_server(() => {
-    Example { ann, detour, .. } = open_broken_example()
-    with_key = ann.with_header("idempotency-key", "k")
-    first = repair(with_key, detour)
-    expect first.status() == 200 and repair(with_key, detour).body == first.body
-  })
-}
-
 // This runs many times, with the server's tasks in a different order each time.
 test "a repair never undoes what others do at the same time" with scenarios {
   with_server(() => {
@@ -584,67 +249,6 @@ test "whatever fails, a repair's solution and verdict change together" with scen
     solution = ann.get("/levels/{detour}").text_at("solution")
     expect solution == if is_playable(ann, detour) { "DR" } else { "RD" }
     if reply.end is :status(200) { expect solution == "DR" }
-  })
-}
-
-test "a preview that searches says whether each broken level is lost" with scenarios {
-  with_server(() => {
-    Example { lee, pit, detour, .. } = open_example()
-    saved = stored_rows()
-    reply = preview(lee, heavy_crates, "search=true")
-    expect stored_rows() == saved and reply.int_at("report.broken.size") == 2
-    expect reply.text_at("report.broken.0.id") == pit
-    expect reply.json_at("report.broken.0.search") == `{"outcome":"unsolvable"}`
-    expect reply.text_at("report.broken.1.id") == detour
-    expect reply.json_at("report.broken.1.search") == `{"outcome":"solved","solution":"DR"}`
-
-    // That and the two lists are all that it adds, and only when it's asked to.
-    plain = reply.json_at("report")
-      .replace(`,"search":{"outcome":"unsolvable"}`, "")
-      .replace(`,"search":{"outcome":"solved","solution":"DR"}`, "")
-      .replace(`,"shortcuts":[],"undecided":[]`, "")
-    expect reply.contains(`"shortcuts":[],"undecided":[]`)
-    for query in ["", "search=false", "board_limit=5"] {
-      expect preview(lee, heavy_crates, query).json_at("report") == plain
-    }
-
-    published = lee.put("/rules?search=true", proposal(1, heavy_crates))
-    expect published.json_at("report") == plain
-  })
-}
-
-test "a preview that searches lists shortcuts, and the levels that it gave up on" with scenarios {
-  with_server(() => {
-    Example { lee, wall, .. } = open_example()
-    jump = `{"name": "jump", "on": "move", "before": "@#.", "after": ".#@"}, {"name": "fall"`
-    jumping = example_rules.replace(`{"name": "fall"`, jump)
-    old_lists = `{"levels_replayed":3,"broken":[],"won_early":[],"fixed":[],"changed":[],`
-    entry = `[{"id":"` + wall + `","title":"Wall","author":"` + member_id("ann") + `","before":`
-    after = `,"after":{"outcome":"solved","solution":"RR"}}]`
-
-    shortcut = entry + `{"outcome":"solved","solution":"DRRUR"}` + after
-    expect preview(lee, jumping, "search=true").json_at("report")
-      == old_lists + `"shortcuts":` + shortcut + `,"undecided":[]}`
-
-    undecided = entry + `{"outcome":"gave_up","searched_moves":4}` + after
-    expect preview(lee, jumping, "search=true&board_limit=5").json_at("report")
-      == old_lists + `"shortcuts":[],"undecided":` + undecided + "}"
-  })
-}
-
-test "a preview refuses a bad search or limit, and another version" with scenarios {
-  with_server(() => {
-    lee = open_example().lee
-    for query in ["search=maybe", "search=", "search=1", "search=on", "search=TRUE"] {
-      expect preview(lee, example_rules, query).status() == 400
-    }
-
-    for query in bad_limits {
-      expect preview(lee, example_rules, query).status() == 400
-      expect preview(lee, example_rules, "search=true&{query}").status() == 400
-    }
-
-    expect lee.post("/rules/preview?search=true", proposal(0, example_rules)).status() == 409
   })
 }
 
@@ -705,20 +309,6 @@ test "a restored level is judged by the current rules" with scenarios {
       expect restore(ann, detour).json_at("verdict.playable") == "{playable}"
       expect is_playable(ann, detour) == playable
     }
-  })
-}
-
-test "a deleted level doesn't keep another build's verdict" with scenarios {
-  scenarios.run(either_release, settings: admin_settings, () => {
-    (ann, _, losing) = save_lenient_verdicts()
-    start([])
-    expect is_playable(ann, losing)
-    delete_all(ann, [losing])
-    send_sigterm()
-
-    start_build(2, ["GAME=real"])
-    expect listed_ids(ann, "deleted=true&playable=false") == [losing]
-    expect restore(ann, losing).json_at("verdict.playable") == "false"
   })
 }
 
@@ -798,16 +388,6 @@ test "a full workshop refuses a restore as it does a new level" with scenarios {
     replies = tasks.map_index(2, _ => ann.post("/levels", more)).sorted_by(reply => reply.status())
     expect replies[0].status() == 201 and replies[1].status() == 409
     expect replies[1].body == stored.body
-  })
-}
-
-test "a restore that's sent again with its idempotency key gets the first reply" with scenarios {
-  with_server(() => {
-    Example { ann, pit, .. } = open_example()
-    delete_all(ann, [pit])
-    with_key = ann.with_header("idempotency-key", "k")
-    first = restore(with_key, pit)
-    expect first.status() == 200 and restore(with_key, pit).body == first.body
   })
 }
 

@@ -78,6 +78,11 @@ pub fn preview(lead: TestClient, ruleset: Str, query: Str) -> Reply {
   lead.post("/rules/preview?{query}", proposal(1, ruleset))
 }
 
+// Queries that every route which searches has to refuse.
+pub const bad_limits: [Str] = [
+  "board_limit=0", "board_limit=200001", "board_limit=many", "board_limit=1.5", "board_limit=",
+]
+
 // ## Reading what's stored
 
 pub fn is_playable(client: TestClient, id: Str) -> Bool {
