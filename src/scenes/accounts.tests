@@ -3,7 +3,8 @@ import tasks
 import server/scenarios { anonymous, kill, start }
 import ../access { Role }
 import ./studio {
-  example_rules, hire, log_in, member_id, proposal, set_role, set_role_by_id, sign_up, with_server,
+  example_rules, hire, listed_ids, log_in, member_id, open_studio, proposal, set_role,
+  set_role_by_id, sign_up, submit_pit, with_server,
 }
 
 test "an account has access only while it has a role" with scenarios {
@@ -22,6 +23,19 @@ test "logging out ends the session" with scenarios {
   with_server(() => {
     ann = hire("ann", "author")
     expect ann.post("/logout", "").status() == 204 and ann.get("/rules").status() == 401
+  })
+}
+
+test "members are listed in pages" with scenarios {
+  with_server(() => {
+    (ann, _) = (hire("ann", "author"), hire("bob", "author"))
+    first = ann.get("/members?limit=2")
+    expect first.int_at("members.size") == 2
+    expect first.text_at("members.0.name") == "boss" and first.text_at("members.1.name") == "ann"
+
+    second = ann.get("/members?limit=2&from={first.text_at("next")}")
+    expect second.int_at("members.size") == 1 and second.text_at("members.0.name") == "bob"
+    expect second.json_at("next") == "null"
   })
 }
 
@@ -79,6 +93,22 @@ test "an admin is removed by another, and a restart doesn't bring them back" wit
     start(["ADMIN_NAME=chief", "ADMIN_PASSWORD=chief password"])
     expect set_role_by_id(log_in("chief"), ann_id, "author").status() == 204
     expect ann.put("/rules", proposal(0, example_rules)).status() == 403
+  })
+}
+
+test "a leaver's levels stay, and so do the roles that they gave" with scenarios {
+  with_server(() => {
+    (_, ann) = open_studio()
+    (boss, bob, pit) = (log_in("boss"), hire("bob", "author"), submit_pit(ann))
+    expect set_role(boss, "ann", "admin").status() == 204
+    expect set_role(ann, "bob", "lead").status() == 204
+    expect set_role(boss, "ann", "outsider").status() == 204
+
+    members = bob.get("/members")
+    expect members.text_at("members.3.name") == "bob"
+    expect members.text_at("members.3.role") == "lead"
+    expect ann.delete("/levels/{pit}").status() == 403 and listed_ids(bob, "") == [pit]
+    expect bob.get("/levels").text_at("levels.0.author") == member_id("ann")
   })
 }
 

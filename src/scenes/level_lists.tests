@@ -2,7 +2,8 @@
 import server/scenarios { Reply, anonymous }
 import ./studio {
   delete_all, deleted_ids, Example, example_rules, heavy_crates, ids_on, listed_ids,
-  open_broken_example, open_example, open_studio, proposal, sign_up, submit, with_server,
+  open_broken_example, open_example, open_studio, proposal, sign_up, submit, submit_pit,
+  with_server,
 }
 
 // ## The ordinary list
@@ -40,6 +41,40 @@ test "a list's pages have each level that it asks for, once" (wins: [Bool; 9]) w
         for limit in 1..=4 {
           expect listed_ids(ann, "limit={limit}&playable={filter}{deleted}") == wanted
         }
+      }
+    }
+  })
+}
+
+test "a page has 50 levels by default" with scenarios {
+  with_server(() => {
+    (_, ann) = open_studio()
+    ids = List.filled_by(51, _ => submit_pit(ann))
+    for i, query in ["", "deleted=true", "deleted=true&verdicts=false&playable="] {
+      if i == 1 { delete_all(ann, ids) }
+      first = ann.get("/levels?{query}")
+      expect ids_on(first) == ids[..50]
+
+      second = ann.get("/levels?{query}&from={first.text_at("next")}")
+      expect ids_on(second) == ids[50..] and second.json_at("next") == "null"
+    }
+  })
+}
+
+test "every list refuses a limit outside 1 to 200, ahead of a bad filter" with scenarios {
+  with_server(() => {
+    ann = open_example().ann
+    for list in [
+      "/members?",
+      "/levels?",
+      "/levels?deleted=true&",
+      "/levels?deleted=true&verdicts=false&",
+      "/levels?deleted=maybe&",
+      "/levels?verdicts=false&",
+    ] {
+      for limit in [0, 201] {
+        reply = ann.get("{list}limit={limit}")
+        expect reply.status() == 400 and reply.text_at("field") == "limit"
       }
     }
   })

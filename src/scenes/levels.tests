@@ -29,6 +29,16 @@ test "a malformed level is refused, and the reply names the field" with scenario
   })
 }
 
+test "a title has up to 200 characters, however many bytes they take" with scenarios {
+  with_server(() => {
+    (_, ann) = open_studio()
+    expect ann.post("/levels", level("é".repeat(200), "@G", "R")).status() == 201
+
+    reply = ann.post("/levels", level("é".repeat(201), "@G", "R"))
+    expect reply.status() == 400 and reply.text_at("field") == "title"
+  })
+}
+
 test "a level is playable only if its solution wins, and is kept either way" with scenarios {
   with_server(() => {
     (_, ann) = open_studio()

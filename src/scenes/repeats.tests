@@ -2,8 +2,9 @@
 import tasks
 import server/scenarios
 import ./studio {
-  delete_all, Example, example_rules, hire, level, listed_ids, log_in, open_broken_example,
-  open_example, open_studio, proposal, repair, restore, set_role, with_server,
+  delete_all, deleted_ids, Example, example_rules, hire, level, listed_ids, log_in,
+  open_broken_example, open_example, open_studio, proposal, repair, restore, set_role, submit_pit,
+  with_server,
 }
 
 test "a publishing that's sent again with its idempotency key gets the first reply" with scenarios {
@@ -31,6 +32,20 @@ test "a restore that's sent again with its idempotency key gets the first reply"
     with_key = ann.with_header("idempotency-key", "k")
     first = restore(with_key, pit)
     expect first.status() == 200 and restore(with_key, pit).body == first.body
+  })
+}
+
+test "a late repeat of a restore doesn't bring back a level that was deleted again" with scenarios {
+  with_server(() => {
+    (_, ann) = open_studio()
+    (pit, with_key) = (submit_pit(ann), ann.with_header("idempotency-key", "k"))
+    delete_all(ann, [pit])
+    first = restore(with_key, pit)
+    delete_all(ann, [pit])
+
+    repeat = restore(with_key, pit)
+    expect first.status() == 200 and repeat.status() == 200 and repeat.body == first.body
+    expect ann.get("/levels/{pit}").status() == 404 and deleted_ids(ann) == [pit]
   })
 }
 

@@ -3,8 +3,8 @@ import tasks
 import server/scenarios { stored_rows }
 import ../samples { mine_json }
 import ./studio {
-  bad_limits, Example, example_rules, heavy_crates, hire, is_playable, level, member_id,
-  open_example, open_studio, preview, proposal, submit, with_server,
+  bad_limits, Example, example_rules, heavy_crates, hire, is_playable, level, log_in, member_id,
+  open_example, open_studio, preview, proposal, submit, submit_pit, with_server,
 }
 
 // ## Publishing
@@ -63,6 +63,21 @@ test "publishing rules replays every level" with scenarios {
   })
 }
 
+test "a tile's name is only a label, and publishing ignores a search's query" with scenarios {
+  with_server(() => {
+    (_, ann) = open_studio()
+    path = "/levels/{submit_pit(ann)}"
+    shown = ann.get(path).body
+    renamed = proposal(1, example_rules.replace("crate", "barrel"))
+
+    reply = log_in("boss").put("/rules?search=maybe&board_limit=0", renamed)
+    expect reply.status() == 200 and reply.int_at("version") == 2
+    expect reply.json_at("report")
+      == `{"levels_replayed":1,"broken":[],"won_early":[],"fixed":[],"changed":[]}`
+    expect ann.get("/rules").contains("barrel") and ann.get(path).body == shown
+  })
+}
+
 // ## Previews
 
 test "a preview reports what would break, changes nothing, and matches the publishing"
@@ -109,6 +124,23 @@ test "a preview reports early wins and runaway chain reactions" with scenarios {
   })
 }
 
+test "a preview refuses rules that are just over a limit" with scenarios {
+  with_server(() => {
+    lee = open_example().lee
+    rule = `{"name": "wait", "on": "move", "before": "@", "after": "@"},`
+    goal = `{"tile": "G", "at_most": 0},`
+    for (part, enlarged, field) in [
+      (`"win"`, `"step_limit": 0, "win"`, "ruleset.step_limit"),
+      (`"win"`, `"step_limit": 10001, "win"`, "ruleset.step_limit"),
+      (`"rules": [`, `"rules": [` + rule.repeat(201 - 4), "ruleset.rules"),
+      (`"win": [`, `"win": [` + goal.repeat(101 - 1), "ruleset.win"),
+    ] {
+      reply = preview(lee, example_rules.replace(part, enlarged), "")
+      expect reply.status() == 400 and reply.text_at("field") == field
+    }
+  })
+}
+
 // ## Previews that search
 
 test "a preview that searches says whether each broken level is lost" with scenarios {
@@ -134,6 +166,26 @@ test "a preview that searches says whether each broken level is lost" with scena
 
     published = lee.put("/rules?search=true", proposal(1, heavy_crates))
     expect published.json_at("report") == plain
+  })
+}
+
+test "a level that's both broken and won early has its search only in broken" with scenarios {
+  with_server(() => {
+    (_, ann) = open_studio()
+    pit = submit_pit(ann)
+    spare_gem = example_rules.replace(`"at_most": 0`, `"at_most": 1`)
+    reply = preview(log_in("boss"), spare_gem, "search=true")
+    for list in ["broken", "won_early"] {
+      expect reply.int_at("report.{list}.size") == 1 and reply.text_at("report.{list}.0.id") == pit
+      expect reply.int_at("report.{list}.0.first_difference.move") == 0
+      expect not reply.json_at("report.{list}.0.first_difference").contains(`"direction"`)
+    }
+
+    expect reply.json_at("report.broken.0.search") == `{"outcome":"already_won"}`
+    expect not reply.json_at("report.won_early.0").contains(`"search"`)
+    for list in ["fixed", "changed", "shortcuts", "undecided"] {
+      expect reply.json_at("report.{list}") == "[]"
+    }
   })
 }
 

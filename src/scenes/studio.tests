@@ -116,6 +116,9 @@ pub const example_rules: Text = mine_json
 // The same, except that crates can't be pushed.
 pub const heavy_crates: Text = example_rules.replace(`".@C"`, `"@C."`)
 
+// Stores the level of README.md's example, and returns its id.
+pub fn submit_pit(author: TestClient) -> Text { submit(author, "Pit", "@.C.G ###.#", "RRRR") }
+
 // Returns Lee, a lead who has published the rules as version 1, and Ann, an author.
 pub fn open_studio(ruleset: Str = example_rules) -> (TestClient, TestClient) {
   lee = hire("lee", "lead")
@@ -128,7 +131,7 @@ pub data Example { lee: TestClient, ann: TestClient, pit: Text, detour: Text, wa
 // Ann has also stored three playable levels.
 pub fn open_example() -> Example {
   (lee, ann) = open_studio()
-  pit = submit(ann, "Pit", "@.C.G ###.#", "RRRR")
+  pit = submit_pit(ann)
   detour = submit(ann, "Detour", "@C. .G.", "RD")
   wall = submit(ann, "Wall", "@#.G ....", "DRRRU")
   expect ann.get("/levels?playable=true").int_at("levels.size") == 3
