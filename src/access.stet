@@ -25,18 +25,21 @@ pub type Author = verbs.HasRole<Text, 1>
 // A caller who is at least a lead designer. main.stet makes that the role for staff.
 pub type Lead = http.Staff<Text>
 
-// Whether the member who is making this change may edit, delete or restore this author's levels.
-pub fn may_change_level(tx: Tx, author_id: Str) -> Bool {
-  is_author_or_lead(tx.user_id, tx.role, author_id)
+// The member who asks for a change, with the role that they have at one moment.
+pub type Requester { id: Str, rank: Int }
+
+// As they were when the request arrived. That's good for refusing it before any replay or search,
+// but not for allowing it, since they may be demoted meanwhile.
+pub fn on_arrival(author: Author) -> Requester {
+  Requester { id: author.caller.id, rank: author.caller.role }
 }
 
-// The same, ahead of a change. The caller's role may be different by the time that it's made.
-pub fn may_set_out_to_change_level(by: Author, author_id: Str) -> Bool {
-  is_author_or_lead(by.caller.id, by.caller.role, author_id)
-}
+// As they are in the write that makes the change.
+pub fn in_write(tx: Tx) -> Requester { Requester { id: tx.user_id, rank: tx.role } }
 
-fn is_author_or_lead(user_id: Str, rank: Int, author_id: Str) -> Bool {
-  rank >= Role.lead.rank or (rank >= Role.author.rank and user_id == author_id)
+// Whether they may edit, delete or restore this author's levels.
+pub fn Requester.may_change_level(self, author_id: Str) -> Bool {
+  @rank >= Role.lead.rank or (@rank >= Role.author.rank and @id == author_id)
 }
 
 // An admin may set anyone else's role. Otherwise the library refuses to change an equal's or a

@@ -2,11 +2,11 @@
 import error
 import json { Json }
 import server/http { Created, Reply, Request, Response }
-import server/saved_state { Tx }
 import server/verbs { Verbs }
 import ./access { Author }
 import ./board { Board, Puzzle }
 import ./flag { Flag }
+import ./level_checks { check_grid, check_room, level_to_change }
 import ./paging { PageSize }
 import ./prepared { Playthrough }
 import ./repeats { unless_repeat }
@@ -25,14 +25,6 @@ pub fn add_routes(edit router: http.Router<Text>) {
 }
 
 data Submission is Json { title: Title, grid: List<Text>, solution: Text }
-
-pub fn check_grid(rows: [Text]) -> Board {
-  error.check_field(
-    "grid",
-    Board.parse(rows),
-    "must be 1 to 32 equally long rows of 1 to 32 visible ASCII characters other than ?",
-  )
-}
 
 fn Submission.puzzle(self) -> Puzzle {
   start = check_grid(@grid)
@@ -78,10 +70,6 @@ fn create(author: Author, request: Request, submission: Submission) -> Response 
       Created(stored_level(state, id)).respond()
     })
   })
-}
-
-pub fn check_room(state: State) {
-  if state.levels.size() >= max_levels { fail error.conflict("{no_room}") }
 }
 
 fn show(_: Author, id: Str) -> LevelView { stored_level(database.state(), id) }
@@ -208,31 +196,14 @@ fn stored_replay(state: State, id: Str) -> ReplayView {
   }
 }
 
-pub fn level_to_change(state: State, tx: Tx, id: Str) -> Level {
-  level = error.found(state.levels.get(id))
-  if not access.may_change_level(tx, level.author) { fail not_yours() }
-  level
-}
-
-// The same, ahead of a change's replay or search.
-pub fn level_to_work_on(state: State, by: Author, id: Str) -> Level {
-  level = error.found(state.levels.get(id))
-  if not access.may_set_out_to_change_level(by, level.author) { fail not_yours() }
-  level
-}
-
-pub fn not_yours() -> error.Error {
-  error.forbidden("only its author or a lead can change a level", code: "not_yours")
-}
-
 fn revise(author: Author, request: Request, id: Str, submission: Submission) -> Response {
   submission.play_and_save(
     author,
     request,
-    state => { _ = level_to_work_on(state, author, id) },
+    state => { _ = level_to_change(state, access.on_arrival(author), id) },
     played => {
       database.write(request, author.caller, (state, tx) => {
-        earlier = level_to_change(state, tx, id)
+        earlier = level_to_change(state, access.in_write(tx), id)
         state.save_level(id, submission.title, earlier.author, played)
         http.json_of(200, stored_level(state, id))
       })
@@ -242,7 +213,7 @@ fn revise(author: Author, request: Request, id: Str, submission: Submission) -> 
 
 fn delete(author: Author, request: Request, id: Str) -> Response {
   database.write(request, author.caller, (state, tx) => {
-    _ = level_to_change(state, tx, id)
+    _ = level_to_change(state, access.in_write(tx), id)
     tx.allow_when_full()  // It adds a row, but only in place of the one that it removes.
     state.remove_level(id)
     http.empty(204)

@@ -1,8 +1,8 @@
 // The route that brings back a deleted level.
-import error
 import server/http { Request, Response }
 import server/verbs { Verbs }
 import ./access { Author }
+import ./level_checks { check_room, level_to_restore }
 import ./levels
 import ./prepared { Playthrough }
 import ./repeats { unless_repeat }
@@ -36,10 +36,7 @@ fn play_and_restore(author: Author, request: Request, id: Str) -> Response {
       if not database.state().can_restore(id, played) { return none }
 
       database.write(request, author.caller, (state, tx) => {
-        if not access.may_change_level(tx, error.found(state.author_of(id))) {
-          fail levels.not_yours()
-        }
-
+        _ = level_to_restore(state, access.in_write(tx), id)
         http.json_of(200, finish_restore(edit state, id, played))
       })
     })
@@ -50,13 +47,8 @@ fn play_and_restore(author: Author, request: Request, id: Str) -> Response {
 
 // Nobody waits for the replay of a level that they can't restore.
 fn play_deleted(state: State, by: Author, id: Str) -> Playthrough {
-  if not access.may_set_out_to_change_level(by, error.found(state.author_of(id))) {
-    fail levels.not_yours()
-  }
-
-  kept =
-    state.deleted.get(id) else fail error.conflict("the level isn't deleted", code: "not_deleted")
-  levels.check_room(state)
+  kept = level_to_restore(state, access.on_arrival(by), id)
+  check_room(state)
   Playthrough(state.ruleset, kept.puzzle)
 }
 

@@ -6,6 +6,7 @@ import server/saved_state
 import server/verbs { Verbs }
 import ./access { Author }
 import ./board { Board }
+import ./level_checks { check_grid, level_to_change }
 import ./levels
 import ./repair { Repair }
 import ./repeats { unless_repeat }
@@ -31,7 +32,7 @@ data Solved is Json { rules_version: Int, search: SearchView }
 fn solve_grid(_: Author, request: Request, effort: Effort, sketch: Sketch) -> Solved {
   claim never uses saved_state.Store except [saved_state.Database.state]
 
-  solve(request, database.state(), levels.check_grid(sketch.grid), effort.board_limit)
+  solve(request, database.state(), check_grid(sketch.grid), effort.board_limit)
 }
 
 fn solve_level(_: Author, request: Request, id: Str, effort: Effort) -> Solved {
@@ -61,7 +62,7 @@ fn repair_level(author: Author, request: Request, id: Str, effort: Effort) -> Re
     repair = search_for_repair(author, request, id, effort.board_limit)
     turns.in_turn(() => {
       database.write(request, author.caller, (state, tx) => {
-        _ = levels.level_to_change(state, tx, id)
+        _ = level_to_change(state, access.in_write(tx), id)
         http.json_of(200, finish_repair(edit state, id, repair))
       })
     })
@@ -71,7 +72,7 @@ fn repair_level(author: Author, request: Request, id: Str, effort: Effort) -> Re
 // Nobody waits for the search of a level that they can't repair.
 fn search_for_repair(author: Author, request: Request, id: Str, limit: BoardLimit) -> Repair {
   state = database.state()
-  level = levels.level_to_work_on(state, author, id)
+  level = level_to_change(state, access.on_arrival(author), id)
   if level.verdict.is_playable() {
     fail error.conflict("the level is already playable", code: "already_playable")
   }

@@ -264,7 +264,7 @@ pub State is saved_state.Stored {
         return now == Level { ..was, verdict: now.verdict }
       }
 
-      access.may_change_level(tx, level.author)
+      access.in_write(tx).may_change_level(level.author)
     })
 
     tx.guard_rule("only its author or a lead changes a level", is_permitted)
