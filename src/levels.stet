@@ -46,7 +46,7 @@ fn Submission.play_and_save(
   save: fn(Playthrough) -> Response fails error.Error,
 ) -> Response {
   puzzle = @puzzle()
-  unless_repeat(request, author.caller, author.caller.id, () => {
+  unless_repeat(request, author.caller, () => {
     loop {
       played = database.read(request, state => {
         check(state)

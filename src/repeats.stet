@@ -3,8 +3,7 @@
 import error
 import semaphore { Semaphore }
 import tasks
-import server/http { Request, Response }
-import server/saved_state
+import server/http { Request, Response, SignedIn }
 import ./state { database }
 
 // A lock for each member's key, while some request has it. server/slots won't do, since a request
@@ -26,13 +25,12 @@ fn KeyLocks.handle(edit self, key: (Text, Text), message: semaphore.Request) -> 
 // time, so a repeat that comes early waits for the first request, and doesn't do its work again.
 pub fn unless_repeat(
   request: Request,
-  by: any saved_state.Author,
-  member_id: Str,
+  by: SignedIn<Text>,
   change: fn() -> Response fails error.Error,
 ) -> Response {
   // It's left to the store to refuse a key that can't be read.
   sent = (request.header("idempotency-key") catch _ { "" }) else return change()
-  key = (copy member_id, copy sent)
+  key = (copy by.id, copy sent)
   semaphore.with_permit_from(
     message => KeysInUse.handle(key, message),
     () => { first_reply(request, by) else change() },
@@ -42,7 +40,7 @@ pub fn unless_repeat(
 }
 
 // This fails if the key was for another request, or its reply wasn't kept.
-fn first_reply(request: Request, by: any saved_state.Author) -> Response? {
+fn first_reply(request: Request, by: SignedIn<Text>) -> Response? {
   // A write that rolls back and refuses leaves the key unused, and lets the request write again.
   response = database.write(request, by, (_, tx) => {
     tx.rollback()

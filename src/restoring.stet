@@ -20,12 +20,7 @@ pub fn add_routes(edit router: http.Router<Text>) {
 fn restore(author: Author, request: Request, id: Str) -> Response {
   claim never uses State.restore_level except [finish_restore]
 
-  unless_repeat(
-    request,
-    author.caller,
-    author.caller.id,
-    () => play_and_restore(author, request, id),
-  )
+  unless_repeat(request, author.caller, () => play_and_restore(author, request, id))
 }
 
 // Plays the level, again if it or the rules change meanwhile, and restores it while they can't.

@@ -109,7 +109,7 @@ fn publish(lead: Lead, request: Request, proposal: Proposal) -> Response {
   claim never uses solver.search
 
   proposal.validate()
-  unless_repeat(request, lead, lead.id, () => {
+  unless_repeat(request, http.caller_of_staff(lead), () => {
     first_pass = database.read(request, state => {
       proposal.catch_up(state, Trial(state.ruleset, proposal.ruleset))
     })

@@ -58,7 +58,7 @@ data Repaired is Json { level: LevelView, search: SearchView }
 fn repair_level(author: Author, request: Request, id: Str, effort: Effort) -> Response {
   claim never uses State.save_level except [finish_repair]
 
-  unless_repeat(request, author.caller, author.caller.id, () => {
+  unless_repeat(request, author.caller, () => {
     repair = search_for_repair(author, request, id, effort.board_limit)
     turns.in_turn(() => {
       database.write(request, author.caller, (state, tx) => {

@@ -1,10 +1,10 @@
 // Scenes about requests that repeat an idempotency key.
 import tasks
-import server/scenarios
+import server/scenarios { set_disk_fault }
 import ./studio {
-  delete_all, deleted_ids, Example, example_rules, hire, level, listed_ids, log_in,
-  open_broken_example, open_example, open_studio, proposal, repair, restore, set_role, submit_pit,
-  with_server,
+  delete_all, deleted_ids, Example, example_rules, hire, level, listed_ids, log_in, member_id,
+  open_broken_example, open_example, open_studio, proposal, repair, restore, set_role,
+  set_role_by_id, submit_pit, with_server,
 }
 
 test "a publishing that's sent again with its idempotency key gets the first reply" with scenarios {
@@ -79,6 +79,26 @@ test "a repeat by a lead who is now an author isn't shown its first reply" with 
     repeat = with_key.post("/levels", body)
     expect repeat.status() == 409 and repeat.text_at("error") == "role_lowered"
     expect listed_ids(lee, "") == [id]
+  })
+}
+
+test "a lead who is demoted as their repeat of a publishing arrives isn't shown its report"
+    with scenarios {
+  with_server(() => {
+    (boss, lee) = (log_in("boss"), hire("lee", "lead").with_header("idempotency-key", "k"))
+    (lee_id, body) = (member_id("lee"), proposal(0, example_rules))
+    expect lee.put("/rules", body).status() == 200
+
+    // The repeat is let in while the demotion is on its way to the disk.
+    set_disk_fault(:slow(2s))
+    replies = tasks.map_index(2, i => {
+      if i == 0 { return set_role_by_id(boss, lee_id, "author") }
+      scenarios.wait(1s)
+      lee.put("/rules", body)
+    })
+
+    expect replies[0].status() == 204
+    expect replies[1].status() == 403 and replies[1].text_at("error") == "right_ended"
   })
 }
 
