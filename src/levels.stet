@@ -9,10 +9,9 @@ import ./flag { Flag }
 import ./level_checks { check_grid, check_room, level_to_change }
 import ./paging { PageSize }
 import ./prepared { Playthrough }
-import ./repeats { unless_repeat }
 import ./replay
+import ./saving { play_and_save }
 import ./state { database, Level, max_levels, no_room, State, Title }
-import ./turns
 import ./views { FrameView, LevelView, UnjudgedView, VerdictView }
 
 pub fn add_routes(edit router: http.Router<Text>) {
@@ -36,40 +35,22 @@ fn Submission.puzzle(self) -> Puzzle {
   Puzzle { start, solution }
 }
 
-// Plays the level, again if the rules change meanwhile, and saves it while they can't. Nobody waits
-// for the replay of a level that `check` refuses.
-fn Submission.play_and_save(
-  self,
-  author: Author,
-  request: Request,
-  check: pure fn(State) fails error.Error,
-  save: fn(Playthrough) -> Response fails error.Error,
-) -> Response {
-  puzzle = @puzzle()
-  unless_repeat(request, author.caller, () => {
-    loop {
-      played = database.read(request, state => {
-        check(state)
-        Playthrough(state.ruleset, puzzle)
-      })
-
-      saved = turns.in_turn(() => {
-        if played.is_under(database.state().ruleset) { some(save(played)) } else { none }
-      })
-
-      if saved is some(response) { return response }
-    }
-  })
-}
-
 fn create(author: Author, request: Request, submission: Submission) -> Response {
-  submission.play_and_save(author, request, check_room, played => {
-    database.write(request, author.caller, (state, tx) => {
+  puzzle = submission.puzzle()
+  play_and_save(
+    author,
+    request,
+    play: state => {
+      check_room(state)
+      Playthrough(state.ruleset, puzzle)
+    },
+    is_current: (state, played) => played.is_under(state.ruleset),
+    save: (state, tx, played) => {
       id = tx.new_id()
       state.save_level(id, submission.title, tx.user_id, played)
       Created(stored_level(state, id)).respond()
-    })
-  })
+    },
+  )
 }
 
 fn show(_: Author, id: Str) -> LevelView { stored_level(database.state(), id) }
@@ -197,16 +178,19 @@ fn stored_replay(state: State, id: Str) -> ReplayView {
 }
 
 fn revise(author: Author, request: Request, id: Str, submission: Submission) -> Response {
-  submission.play_and_save(
+  puzzle = submission.puzzle()
+  play_and_save(
     author,
     request,
-    state => { _ = level_to_change(state, access.on_arrival(author), id) },
-    played => {
-      database.write(request, author.caller, (state, tx) => {
-        earlier = level_to_change(state, access.in_write(tx), id)
-        state.save_level(id, submission.title, earlier.author, played)
-        http.json_of(200, stored_level(state, id))
-      })
+    play: state => {
+      _ = level_to_change(state, access.on_arrival(author), id)
+      Playthrough(state.ruleset, puzzle)
+    },
+    is_current: (state, played) => played.is_under(state.ruleset),
+    save: (state, tx, played) => {
+      earlier = level_to_change(state, access.in_write(tx), id)
+      state.save_level(id, submission.title, earlier.author, played)
+      http.json_of(200, stored_level(state, id))
     },
   )
 }
