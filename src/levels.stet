@@ -67,8 +67,8 @@ data Search is http.Query {
   from: Text = "",
   limit: PageSize = 50,
   playable: Bool?,
-  deleted: Flag = "false",
-  verdicts: Flag = "true",
+  deleted: Flag = flag.off,
+  verdicts: Flag = flag.on,
 }
 
 fn Search.wants(self, level: Level) -> Bool {
@@ -79,8 +79,8 @@ data Page<View> { rules_version: Int, levels: List<View>, next: Text? }
 Page<View: Json> is Json { writes_null = true }
 
 fn list(_: Author, request: Request, search: Search) -> Response {
-  if search.verdicts == "false" {
-    if search.deleted == "false" or search.playable is not none {
+  if not search.verdicts.is_on {
+    if not search.deleted.is_on or search.playable is not none {
       fail error.with_field(
         error.bad_request("can only be false with deleted=true, and without playable"),
         "verdicts",
@@ -91,7 +91,7 @@ fn list(_: Author, request: Request, search: Search) -> Response {
   }
 
   page = database.read(request, state => {
-    if search.deleted == "true" { deleted_page(state, search) } else { stored_page(state, search) }
+    if search.deleted.is_on { deleted_page(state, search) } else { stored_page(state, search) }
   })
 
   http.json_of(200, page)

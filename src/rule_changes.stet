@@ -57,7 +57,7 @@ fn Proposal.check_based_on(self, current_version: Int) {
 data Answer is Json { version: Int, report: Report }
 
 data Searching is http.Query {
-  search: Flag = "false",
+  search: Flag = flag.off,
   board_limit: BoardLimit = default_board_limit,
 }
 
@@ -65,7 +65,7 @@ fn preview(_: Lead, request: Request, searching: Searching, proposal: Proposal) 
   claim never uses saved_state.Store except [saved_state.Database.read]
 
   proposal.validate()
-  if searching.search == "false" {
+  if not searching.search.is_on {
     return database.read(request, state => foresee(state, proposal))
   }
 

@@ -99,7 +99,9 @@ test "deleted levels are listed as the others are" with scenarios {
     expect listed_ids(ann, "deleted=false") == [detour] and listed_ids(ann, "") == [detour]
     expect ann.get("/levels?from={first.text_at("next")}").text_at("levels.0.id") == detour
     for value in ["maybe", "", "1", "TRUE"] {
-      expect ann.get("/levels?deleted={value}").status() == 400
+      reply = ann.get("/levels?deleted={value}")
+      expect reply.status() == 400
+      expect reply.text_at("message") == "deleted: it must be true or false"
     }
   })
 }
