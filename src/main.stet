@@ -11,6 +11,8 @@ import server/members
 import server/saved_state
 import ./access { Role }
 import ./accounts
+import ./level_lists
+import ./level_replays
 import ./levels
 import ./repeats { KeysInUse }
 import ./replay
@@ -27,10 +29,10 @@ import ./views
 
 // A reply gets a level's verdict only from these, which each claim that it's the right one.
 claim never uses views.VerdictView.new except [
-  levels.stored_level,
-  levels.stored_page,
-  levels.deleted_page,
-  levels.stored_replay,
+  views.stored_level,
+  level_lists.stored_page,
+  level_lists.deleted_page,
+  level_replays.stored_replay,
   report.Report.new,
 ]
 
@@ -54,8 +56,8 @@ claim before solver.search inside search_slots.in_slot { true }
 claim before turns.in_turn inside repeats.unless_repeat { true }
 
 claim before replay.play inside repeats.unless_repeat,
-    levels.list,
-    levels.show_replay,
+    level_lists.list,
+    level_replays.show_replay,
     rule_changes.preview,
     upgrade.replay_if_new_build {
   true
@@ -75,6 +77,8 @@ fn add_routes(edit router: http.Router<Text>) {
   accounts.add_routes(edit router)
   rule_changes.add_routes(edit router)
   levels.add_routes(edit router)
+  level_lists.add_routes(edit router)
+  level_replays.add_routes(edit router)
   restoring.add_routes(edit router)
   solving.add_routes(edit router)
   router.health("/healthz", () => true)

@@ -6,8 +6,8 @@ import ./level_checks { check_room, level_to_restore }
 import ./levels
 import ./prepared { Playthrough }
 import ./saving { play_and_save }
-import ./state { database, State }
-import ./views { LevelView }
+import ./state { State }
+import ./views { LevelView, stored_level }
 
 pub fn add_routes(edit router: http.Router<Text>) {
   // A change of rules can leave a level that takes almost as long to replay as that change may.
@@ -42,5 +42,5 @@ fn finish_restore(edit state: State, id: Str, played: Playthrough) -> LevelView 
     and result.is_stored_in(state)
 
   state.restore_level(id, played)
-  levels.stored_level(state, id)
+  stored_level(state, id)
 }

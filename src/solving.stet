@@ -15,7 +15,7 @@ import ./search_slots { in_slot }
 import ./solver { BoardLimit, default_board_limit }
 import ./state { database, State }
 import ./turns
-import ./views { LevelView, SearchView }
+import ./views { LevelView, SearchView, stored_level }
 
 pub fn add_routes(edit router: http.Router<Text>) {
   router.with(http.Options { time_limit: 30s, cpu: 5s, memory: solver.max_memory }, group => {
@@ -106,5 +106,5 @@ fn finish_repair(edit state: State, id: Str, repair: Repair) -> Repaired {
   }
 
   repair.save(edit state, id)
-  Repaired { level: levels.stored_level(state, id), search: SearchView(repair.finding) }
+  Repaired { level: stored_level(state, id), search: SearchView(repair.finding) }
 }

@@ -1,4 +1,5 @@
 // How levels, their verdicts and searches look in replies.
+import error
 import json { Json }
 import ./board { Puzzle }
 import ./replay { Frame, judge, Status, Verdict, wins_at }
@@ -87,6 +88,13 @@ pub fn LevelView.new(id: Str, level: Level) -> LevelView {
     solution: board.format_moves(level.puzzle.solution),
     verdict: VerdictView(level.verdict, level.puzzle),
   }
+}
+
+pub fn stored_level(state: State, id: Str) -> LevelView {
+  claim succeeds == (state.levels.row(id) is not none)
+  claim if succeeds { result.id == id and result.is_stored_in(state) }
+
+  LevelView(id, error.found(state.levels.get(id)))
 }
 
 // A deleted level that hasn't been replayed.
