@@ -61,7 +61,7 @@ test "a page has 50 levels by default" with scenarios {
   })
 }
 
-test "every list refuses a limit outside 1 to 200, ahead of a bad filter" with scenarios {
+test "every list refuses a limit outside 1 to 200" with scenarios {
   with_server(() => {
     ann = open_example().ann
     for list in [
@@ -69,13 +69,26 @@ test "every list refuses a limit outside 1 to 200, ahead of a bad filter" with s
       "/levels?",
       "/levels?deleted=true&",
       "/levels?deleted=true&verdicts=false&",
-      "/levels?deleted=maybe&",
-      "/levels?verdicts=false&",
     ] {
       for limit in [0, 201] {
         reply = ann.get("{list}limit={limit}")
         expect reply.status() == 400 and reply.text_at("field") == "limit"
       }
+    }
+  })
+}
+
+test "of two bad fields, a 400 names one that can't be decoded, and otherwise the limit"
+    with scenarios {
+  with_server(() => {
+    ann = open_example().ann
+    for (query, field) in [
+      ("deleted=%ff", "deleted"),
+      ("deleted=maybe", "limit"),
+      ("verdicts=false", "limit"),
+    ] {
+      reply = ann.get("/levels?{query}&limit=0")
+      expect reply.status() == 400 and reply.text_at("field") == field
     }
   })
 }
