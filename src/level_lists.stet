@@ -1,14 +1,14 @@
 // The route that lists levels, with its three kinds of page.
 import error
 import json { Json }
-import server/http { Request, Response }
+import server/http { Request }
 import server/verbs { Verbs }
 import ./access { Author }
 import ./flag { Flag }
 import ./paging { default_page_size, first_page, PageSize }
 import ./replay
 import ./state { database, Level, State }
-import ./views { LevelView, UnjudgedView }
+import ./views { LevelView }
 
 pub fn add_routes(edit router: http.Router<Text>) { router.read("GET /levels", list) }
 
@@ -40,23 +40,23 @@ fn Listing.wants(self, level: Level) -> Bool {
   @playable is none or @playable == level.verdict.is_playable()
 }
 
-data Page<View> { rules_version: Int, levels: List<View>, next: Text? }
-Page<View: Json> is Json { writes_null = true }
+data Page { rules_version: Int, levels: List<LevelView>, next: Text? }
+Page is Json { writes_null = true }
 
-fn list(_: Author, request: Request, listing: Listing) -> Response {
+fn list(_: Author, request: Request, listing: Listing) -> Page {
   kind = listing.page_kind()
   database.read(request, state => match kind {
-    :stored => http.json_of(200, stored_page(state, listing))
-    :deleted => http.json_of(200, deleted_page(state, listing))
-    :unjudged => http.json_of(200, unjudged_page(state, listing))
+    :stored => stored_page(state, listing)
+    :deleted => deleted_page(state, listing)
+    :unjudged => unjudged_page(state, listing)
   })
 }
 
-fn stored_page(state: State, listing: Listing) -> Page<LevelView> {
+fn stored_page(state: State, listing: Listing) -> Page {
   claim result.rules_version == state.version
   claim every view in result.levels {
     view.is_stored_in(state)
-      and if listing.playable is some(wanted) { view.verdict.playable == wanted }
+      and if listing.playable is some(wanted) { view.verdict?.playable == wanted }
   }
 
   page = state.levels.all().page(listing.from, listing.limit, (id, level) => {
@@ -69,11 +69,11 @@ fn stored_page(state: State, listing: Listing) -> Page<LevelView> {
 }
 
 // Deleted levels have no stored verdicts, so this replays each one that it looks at.
-fn deleted_page(state: State, listing: Listing) -> Page<LevelView> {
+fn deleted_page(state: State, listing: Listing) -> Page {
   claim result.rules_version == state.version
   claim every view in result.levels {
     view.is_deleted_in(state)
-      and if listing.playable is some(wanted) { view.verdict.playable == wanted }
+      and if listing.playable is some(wanted) { view.verdict?.playable == wanted }
   }
 
   // Nothing is replayed once the page is full.
@@ -98,12 +98,13 @@ fn deleted_page(state: State, listing: Listing) -> Page<LevelView> {
 }
 
 // The deleted levels without verdicts, which no rules can slow down.
-fn unjudged_page(state: State, listing: Listing) -> Page<UnjudgedView> {
+fn unjudged_page(state: State, listing: Listing) -> Page {
   claim never uses replay.play
   claim result.rules_version == state.version
-  claim every view in result.levels { view.is_deleted_in(state) }
+  claim every view in result.levels { view.is_unjudged_in(state) }
 
   page = state.deleted.all().page(listing.from, listing.limit, (id, kept) => (id, kept))
-  levels = page.items.map(((id, kept)) => UnjudgedView(id, kept))
+  levels =
+    page.items.map(((id, kept)) => { LevelView.unjudged(id, kept.title, kept.author, kept.puzzle) })
   Page { rules_version: state.version, levels, next: page.next }
 }

@@ -4,7 +4,7 @@ import json { Json }
 import ./board { Puzzle }
 import ./replay { Frame, judge, Status, Verdict, wins_at }
 import ./solver { Finding }
-import ./state { DeletedLevel, Level, State }
+import ./state { Level, State }
 
 // Only this module can make one, so no route can word a verdict in its own way.
 pub type VerdictView {
@@ -47,45 +47,60 @@ pub fn FrameView.new(frame: Frame) -> FrameView {
   FrameView { board: frame.board.rows(), status: frame.status, chain_steps: frame.chain_steps }
 }
 
+// `verdict` is left out only for a deleted level that hasn't been replayed.
 pub data LevelView is Json {
   id: Text,
   title: Text,
   author: Text,
   grid: List<Text>,
   solution: Text,
-  verdict: VerdictView,
+  verdict: VerdictView?,
 }
 
-spec fn LevelView.shows(self, level: Level) -> Bool {
-  @title == level.title
-    and @author == level.author
-    and @grid == level.puzzle.start.rows()
-    and @solution == board.format_moves(level.puzzle.solution)
-    and @verdict.shows(level.verdict, level.puzzle)
+spec fn LevelView.describes(self, title: Str, author: Str, puzzle: Puzzle) -> Bool {
+  @title == title
+    and @author == author
+    and @grid == puzzle.start.rows()
+    and @solution == board.format_moves(puzzle.solution)
 }
 
 // It shows the level that's stored under its id, with that level's stored verdict.
 pub spec fn LevelView.is_stored_in(self, state: State) -> Bool {
-  state.levels.row(@id) is some(level) and @shows(level)
+  state.levels.row(@id) is some(level)
+    and @describes(level.title, level.author, level.puzzle)
+    and @verdict is some(shown)
+    and shown.shows(level.verdict, level.puzzle)
 }
 
 // It shows the deleted level that has its id, with the verdict that a replay would give now.
 pub spec fn LevelView.is_deleted_in(self, state: State) -> Bool {
-  state.deleted.row(@id) is some(kept) and @shows(Level {
-    title: kept.title,
-    author: kept.author,
-    puzzle: kept.puzzle,
-    verdict: judge(state.ruleset, kept.puzzle),
-  })
+  state.deleted.row(@id) is some(kept)
+    and @describes(kept.title, kept.author, kept.puzzle)
+    and @verdict is some(shown)
+    and shown.shows(judge(state.ruleset, kept.puzzle), kept.puzzle)
+}
+
+// It shows the deleted level that has its id, with no verdict.
+pub spec fn LevelView.is_unjudged_in(self, state: State) -> Bool {
+  state.deleted.row(@id) is some(kept)
+    and @describes(kept.title, kept.author, kept.puzzle)
+    and @verdict is none
+}
+
+pub fn LevelView.unjudged(id: Str, title: Str, author: Str, puzzle: Puzzle) -> LevelView {
+  LevelView {
+    id,
+    title,
+    author,
+    grid: puzzle.start.rows(),
+    solution: board.format_moves(puzzle.solution),
+    verdict: none,
+  }
 }
 
 pub fn LevelView.new(id: Str, level: Level) -> LevelView {
   LevelView {
-    id,
-    title: level.title,
-    author: level.author,
-    grid: level.puzzle.start.rows(),
-    solution: board.format_moves(level.puzzle.solution),
+    ..LevelView.unjudged(id, level.title, level.author, level.puzzle),
     verdict: VerdictView(level.verdict, level.puzzle),
   }
 }
@@ -97,38 +112,12 @@ pub fn stored_level(state: State, id: Str) -> LevelView {
   LevelView(id, error.found(state.levels.get(id)))
 }
 
-// A deleted level that hasn't been replayed.
-pub data UnjudgedView is Json {
-  id: Text,
-  title: Text,
-  author: Text,
-  grid: List<Text>,
-  solution: Text,
-}
-
-pub spec fn UnjudgedView.is_deleted_in(self, state: State) -> Bool {
-  state.deleted.row(@id) is some(kept)
-    and @title == kept.title
-    and @author == kept.author
-    and @grid == kept.puzzle.start.rows()
-    and @solution == board.format_moves(kept.puzzle.solution)
-}
-
-pub fn UnjudgedView.new(id: Str, kept: DeletedLevel) -> UnjudgedView {
-  UnjudgedView {
-    id,
-    title: kept.title,
-    author: kept.author,
-    grid: kept.puzzle.start.rows(),
-    solution: board.format_moves(kept.puzzle.solution),
-  }
-}
-
 // What an author is told is true of the game, and not only of the store.
 pub proof fn playable_in_a_reply_means_a_win(view: LevelView, state: State) {
   require state.is_up_to_date() and view.is_stored_in(state)
   claim state.levels.row(view.id) is some(level)
-    and view.verdict.playable == any n: Int { wins_at(state.ruleset, level.puzzle, n) }
+    and view.verdict is some(shown)
+    and shown.playable == any n: Int { wins_at(state.ruleset, level.puzzle, n) }
 }
 
 pub type OutcomeName = solved | unsolvable | gave_up | already_won | unknown_tile
