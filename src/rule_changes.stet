@@ -77,7 +77,7 @@ fn preview(_: Lead, request: Request, searching: Searching, proposal: Proposal) 
 }
 
 fn foresee(state: State, proposal: Proposal) -> Answer {
-  claim before State.complete { state.version == proposal.version }
+  claim before State.try_rules { state.version == proposal.version }
   claim succeeds == (proposal.version == state.version)
   claim if succeeds {
     result.version == state.version and result.report.is_exact(state, proposal.ruleset)
@@ -88,7 +88,7 @@ fn foresee(state: State, proposal: Proposal) -> Answer {
 }
 
 fn foresee_and_search(state: State, proposal: Proposal, limit: BoardLimit) -> Answer {
-  claim before State.complete { state.version == proposal.version }
+  claim before State.try_rules { state.version == proposal.version }
   claim succeeds == (proposal.version == state.version)
   claim if succeeds {
     result.version == state.version
@@ -105,29 +105,28 @@ fn foresee_and_search(state: State, proposal: Proposal, limit: BoardLimit) -> An
 
 fn publish(lead: Lead, request: Request, proposal: Proposal) -> Response {
   // Nobody waits for the replays of a proposal that can't go ahead.
-  claim before State.complete(state, _) { state.version == proposal.version }
+  claim before State.try_rules(state, _, _) { state.version == proposal.version }
   claim never uses solver.search
 
   proposal.validate()
   unless_repeat(request, http.caller_of_staff(lead), () => {
     first_pass = database.read(request, state => {
-      proposal.catch_up(state, Trial(state.ruleset, proposal.ruleset))
+      proposal.check_based_on(state.version)
+      Frozen.of(state.try_rules(proposal.ruleset))
     })
 
     turns.in_turn(() => {
       // Authors may have saved levels meanwhile. They now wait, or this might never catch up.
-      trial = database.read(request, state => proposal.catch_up(state, first_pass.value))
+      trial = database.read(request, state => {
+        proposal.check_based_on(state.version)
+        Frozen.of(state.try_rules(proposal.ruleset, earlier: first_pass.value))
+      })
+
       database.write(request, lead, (state, _) => {
         http.json_of(200, adopt(edit state, proposal, trial))
       })
     })
   })
-}
-
-// Adds the levels that the trial hasn't seen, or fails if the proposal can't go ahead.
-fn Proposal.catch_up(self, state: State, take trial: Trial) -> Frozen<Trial> {
-  @check_based_on(state.version)
-  Frozen.of(state.complete(trial))
 }
 
 // main.stet makes this the only way to change the rules.

@@ -155,17 +155,16 @@ pub spec fn State.has_other_levels_of(self, earlier: State, id: Str) -> Bool {
   }
 }
 
-pub fn State.try_rules(self, proposed: Ruleset) -> Trial {
+// Replays the levels under the current and the proposed rules. It skips those that an `earlier`
+// trial of the same two rulesets has already seen.
+pub fn State.try_rules(self, proposed: Ruleset, take earlier: Trial? = none) -> Trial {
   claim result.proposed == proposed
 
-  @complete(Trial(@ruleset, proposed))
-}
+  var trial = match take earlier {
+    some(begun) if begun.is_under(@ruleset) and begun.proposed == proposed => begun
+    else => Trial(@ruleset, proposed)
+  }
 
-// Adds the levels that the trial hasn't seen, or starts it again if the rules have changed.
-pub fn State.complete(self, take trial: Trial) -> Trial {
-  claim result.proposed == (old trial).proposed
-
-  if not trial.is_under(@ruleset) { trial = Trial(@ruleset, copy trial.proposed) }
   for row in @levels.all() { trial.add(row.key(), row.value().puzzle) }
 
   trial

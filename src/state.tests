@@ -64,16 +64,18 @@ test "the workshop has at most 5,000 levels" {
   )
 }
 
-test "completing a trial catches up with new levels and with new rules" {
+test "trying rules again catches up with new levels and with new rules" {
   var state = State {}
   add_level(edit state, "first", "ann")
   var trial = state.try_rules(mine())
   add_level(edit state, "second", "ann")
-  trial = state.complete(trial)
+  trial = state.try_rules(mine(), earlier: trial)
   expect trial.impact(state.ruleset, "second", puzzle("@G", "R")).fixes()
 
   state.publish(trial)
-  expect not state.complete(trial).impact(mine(), "first", puzzle("@G", "R")).fixes()
+  expect not state.try_rules(mine(), earlier: trial)
+    .impact(mine(), "first", puzzle("@G", "R"))
+    .fixes()
 }
 
 // Marks every level as playable, as a build with another idea of the game might have.
