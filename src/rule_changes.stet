@@ -66,7 +66,7 @@ fn preview(_: Lead, request: Request, searching: Searching, proposal: Proposal) 
 
   proposal.validate()
   if not searching.search.is_on {
-    return database.read(request, state => foresee(state, proposal))
+    return database.read(request, state => foresee(state, proposal).answer)
   }
 
   // Nobody waits for a slot for a proposal that can't go ahead.
@@ -76,15 +76,22 @@ fn preview(_: Lead, request: Request, searching: Searching, proposal: Proposal) 
   })
 }
 
-fn foresee(state: State, proposal: Proposal) -> Answer {
+// A preview's answer, and the replays that it came from, which its searches also need.
+data Forecast { answer: Answer, trial: Trial }
+
+fn foresee(state: State, proposal: Proposal) -> Forecast {
   claim before State.try_rules { state.version == proposal.version }
   claim succeeds == (proposal.version == state.version)
   claim if succeeds {
-    result.version == state.version and result.report.is_exact(state, proposal.ruleset)
+    result.answer.version == state.version
+      and result.answer.report.is_exact(state, proposal.ruleset)
+      and result.trial.proposed == proposal.ruleset
   }
 
   proposal.check_based_on(state.version)
-  Answer { version: state.version, report: Report(state, state.try_rules(proposal.ruleset)) }
+  trial = state.try_rules(proposal.ruleset)
+  answer = Answer { version: state.version, report: Report(state, trial) }
+  Forecast { answer, trial }
 }
 
 fn foresee_and_search(state: State, proposal: Proposal, limit: BoardLimit) -> Answer {
@@ -96,11 +103,9 @@ fn foresee_and_search(state: State, proposal: Proposal, limit: BoardLimit) -> An
       and result.report.has_searches(state, proposal.ruleset, limit)
   }
 
-  proposal.check_based_on(state.version)
-  trial = state.try_rules(proposal.ruleset)
-  var report = Report(state, trial)
-  report.add_searches(state, trial, limit)
-  Answer { version: state.version, report }
+  var forecast = foresee(state, proposal)
+  forecast.answer.report.add_searches(state, forecast.trial, limit)
+  forecast.answer
 }
 
 fn publish(lead: Lead, request: Request, proposal: Proposal) -> Response {
