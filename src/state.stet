@@ -1,4 +1,6 @@
-// The stored data, and the rules that every change to it follows.
+// The stored data, and the changes to it. state_rules.stet has the rules that those follow.
+part state_rules
+
 import server/saved_state { Tx }
 import server/store
 import ./access { Role }
@@ -20,10 +22,10 @@ pub fn DeletedLevel.with_verdict(self, verdict: Verdict) -> Level {
   Level { title: @title, author: @author, puzzle: @puzzle, verdict }
 }
 
-fn DeletedLevel.is_copy_of(self, level: Level) -> Bool { @with_verdict(level.verdict) == level }
-
 pub const max_levels = 5_000
 pub const no_room: Literal = "The workshop already has 5,000 levels."
+
+// The claims and the store's rules write out 100 on purpose, so that a slip here fails them.
 const max_deleted = 100
 
 // `version` counts the rulesets that have been published. `judged_by` is the id of the build that
@@ -222,91 +224,4 @@ pub fn State.judge_again(edit self, build: Int?) {
   }
 
   @judged_by = build
-}
-
-fn State.is_in_one_list(self, id: Str) -> Bool { @levels.has(id) != @deleted.has(id) }
-
-// It keeps 100 levels that were all deleted after this one.
-fn State.has_no_room_for(self, lost: DeletedLevel) -> Bool {
-  @deleted.size() == 100 and @deleted.all().all(row => lost.deletion < row.value().deletion)
-}
-
-pub State is saved_state.Stored {
-  keeps_members = true
-
-  fn rules(before: State, after: State, edit tx: Tx) {
-    // A new field won't compile until it's listed here.
-    State { version, ruleset, levels, judged_by, deleted, deletion_count } = after
-
-    // Only an admin can demote another, so this leaves the studio with one.
-    keeps_own_role = tx.members.new_roles().all(new => new.id != tx.user_id)
-    tx.guard_rule("nobody changes their own role", keeps_own_role)
-
-    if version != before.version or ruleset != before.ruleset {
-      tx.guard_rule("only a lead changes the rules", tx.role >= Role.lead.rank)
-      kept_version = tx.keeps_rule("new rules get the next version", version - 1 == before.version)
-      proved require kept_version
-    }
-
-    true_author = levels.all_changes(before.levels, (id, _, new_level) => {
-      level = new_level else return true
-      level.author == tx.user_id or level.author == before.author_of(id)
-    })
-
-    kept_true_author = tx.keeps_rule("a level's author is the member who submitted it", true_author)
-    proved require kept_true_author
-
-    // The server itself may correct a verdict, and nothing else.
-    is_permitted = levels.all_changes(before.levels, (_, old_level, new_level) => {
-      level = old_level else new_level else return true
-      if access.is_by_server(tx) and old_level is some(was) and new_level is some(now) {
-        return now == Level { ..was, verdict: now.verdict }
-      }
-
-      access.in_write(tx).may_change_level(level.author)
-    })
-
-    tx.guard_rule("only its author or a lead changes a level", is_permitted)
-
-    if judged_by != before.judged_by {
-      kept_build =
-        tx.keeps_rule("only the server says which build gave the verdicts", access.is_by_server(tx))
-      proved require kept_build
-    }
-
-    // Each rule change replays them all, so this bounds its work.
-    tx.guard_rule(
-      "the workshop has at most 5,000 levels",
-      levels.size() <= max_levels,
-      message: no_room,
-    )
-
-    is_in_one_list = levels.all_changes(before.levels, (id, _, _) => after.is_in_one_list(id))
-    tx.guard_rule("a level that's saved or deleted is in just one list", is_in_one_list)
-
-    is_kept = deleted.all_changes(before.deleted, (id, old_row, new_row) => {
-      match (old_row, new_row) {
-        (none, some(kept)) => kept.deletion == before.deletion_count < deletion_count
-          and before.levels.get(id) is some(level)
-          and kept.is_copy_of(level)
-          and not levels.has(id)
-        (some(gone), none) => match levels.get(id) {
-          some(restored) => gone.is_copy_of(restored)
-          none => after.has_no_room_for(gone)
-        }
-        else => false
-      }
-    })
-
-    tx.guard_rule("a deleted level is kept as it was, or lost only to make room", is_kept)
-    tx.guard_rule("at most 100 deleted levels are kept", deleted.size() <= 100)
-
-    // package.stet keeps routes from skipping this proof.
-    if not tx.skips_proof {
-      proved require if before.is_up_to_date() { after.is_up_to_date() }
-      proved require if judged_by != before.judged_by { after.is_up_to_date() }
-      proved require if before.has_orderly_deletions() { after.has_orderly_deletions() }
-      proved require if before.has_orderly_deletions() { is_in_one_list and is_kept }
-    }
-  }
 }
