@@ -42,6 +42,8 @@ fn create(author: Author, request: Request, submission: Submission) -> Response 
     is_current: (state, played) => played.is_under(state.ruleset),
     save: (state, tx, played) => {
       id = tx.new_id()
+
+      // allow(slow-guard): it only looks up one id among the 100 deleted levels.
       state.save_level(id, submission.title, tx.user_id, played)
       Created(stored_level(state, id)).respond()
     },
@@ -62,6 +64,8 @@ fn revise(author: Author, request: Request, id: Str, submission: Submission) -> 
     is_current: (state, played) => played.is_under(state.ruleset),
     save: (state, tx, played) => {
       earlier = level_to_change(state, access.in_write(tx), id)
+
+      // allow(slow-guard): it only looks up one id among the 100 deleted levels.
       state.save_level(id, submission.title, earlier.author, played)
       http.json_of(200, stored_level(state, id))
     },

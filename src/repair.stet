@@ -69,5 +69,6 @@ pub fn Repair.save(self, edit state: State, id: Str) {
   proved require @is_current(state, id)
   claim @is_carried_out(old state, state, id)
 
+  // allow(slow-guard): it only looks up one id among the 100 deleted levels.
   if @played is some(played) { state.save_level(id, @level.title, @level.author, played) }
 }

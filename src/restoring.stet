@@ -41,6 +41,7 @@ fn finish_restore(edit state: State, id: Str, played: Playthrough) -> LevelView 
     and result.id == id
     and result.is_stored_in(state)
 
+  // allow(slow-guard): it only compares one puzzle and one ruleset, whose sizes are limited.
   state.restore_level(id, played)
   stored_level(state, id)
 }

@@ -8,11 +8,10 @@ import ./repeats { unless_repeat }
 import ./state { database, State }
 import ./turns
 
-// Replays the level, takes a turn, and saves it, or starts again if the replay has gone out of
-// date.
+// Replays the level, takes a turn, and saves it, or starts again if the replay is out of date.
 // - `play` does the replay, and first refuses what it can, so that nobody waits for a refusal.
-// - `is_current` says whether that replay is still good. Nothing can spoil it during the turn.
-// - `save` makes the change, and returns the reply.
+// - `is_current` says whether that replay is still good. It's asked once the turn has begun.
+// - `save` makes the change and its reply. Deleting takes no turn, so the level may be gone.
 pub fn play_and_save(
   author: Author,
   request: Request,
