@@ -2,17 +2,17 @@
 // pass their limit of 10 minutes, and nothing may be saved. README.md says how to run this.
 import exec
 import tasks
-import ../test/slow_game { level, proposal }
-import ../test/workshop { check, send, start, status_of }
+import ../test/slow_game { level, quickest, slowest }
+import ../test/workshop { check, Proposal, publish, send, start, status_of }
 
 fn main() {
   var server = start()
   api = workshop.log_in()
-  _ = send(api, "PUT", "/rules", proposal(0, is_slow: false))
+  publish(api, version: 0, quickest())
   for _ in 0..50 { _ = send(api, "POST", "/levels", level("Long", moves: 999)) }
   (rules, levels) = (api.get("/rules").body, api.get("/levels").body)
 
-  slow = proposal(1, is_slow: true)
+  slow = Proposal(1, slowest())
   statuses = tasks.map_index(2, i => {
     if i == 0 {
       status_of(api, "PUT", "/rules", slow)
@@ -29,7 +29,7 @@ fn main() {
     "nothing has changed",
   )
   check(
-    status_of(api, "PUT", "/rules", proposal(1, is_slow: false)) == 200,
+    status_of(api, "PUT", "/rules", Proposal(1, quickest())) == 200,
     "other rules are published",
   )
   check(exec.stop(server, :term, 10s) is :exited(0), "the server stops cleanly")

@@ -4,8 +4,8 @@ import error
 import json
 import tasks
 import web
-import ./slow_game { level, slowed, tiny }
-import ./workshop { check, Sketch, store }
+import ./slow_game { level, slowest, tiny }
+import ./workshop { check, Proposal, Sketch, store }
 
 // Whether the request is still waiting after a few seconds. Its client then hangs up.
 fn stalls<T: json.Json>(api: web.Client, method: Literal, path: Url, body: T) -> Bool {
@@ -36,10 +36,10 @@ pub fn behind_publishing(
   checks: concurrent fn() fails error.Error,
 ) {
   _ = store(boss, level("Seconds", moves: 21))
-  slowest = json.encode(slowed(version, idle_rules: 197))
+  proposal = json.encode(Proposal(version, slowest()))
   tasks.race(
     () => {
-      _ = boss.send("/rules", web.Request { method: "PUT", body: :json(slowest) })
+      _ = boss.send("/rules", web.Request { method: "PUT", body: :json(proposal) })
     },
     () => {
       _ = tasks.sleep(1s)

@@ -3,8 +3,8 @@
 import exec
 import json
 import web
-import ./slow_game { level, slowed, tiny }
-import ./workshop { check, delete, hire_author, send, start, store }
+import ./slow_game { level, quickest, sliding, tiny }
+import ./workshop { check, delete, hire_author, publish, start, store }
 
 // Returns the page's `next`.
 fn check_first_page(api: web.Client, stuck: Str) -> Text {
@@ -19,7 +19,7 @@ fn check_first_page(api: web.Client, stuck: Str) -> Text {
 fn main() {
   var server = start()
   boss = workshop.log_in()
-  _ = send(boss, "PUT", "/rules", slowed(0, idle_rules: 0))
+  publish(boss, version: 0, quickest())
   ann = hire_author(boss, "ann")
   stuck = store(ann, tiny("Stuck", solution: "L"))
   delete(ann, stuck)
@@ -30,7 +30,7 @@ fn main() {
   check(last.at("levels").items().count() == 0, "the last page is empty")
   check(last.at("next").opt_text() is none, "nothing follows it")
 
-  _ = send(boss, "PUT", "/rules", slowed(1, idle_rules: 1))
+  publish(boss, version: 1, sliding(idle_rules: 1))
   check(check_first_page(ann, stuck) == next, "slower rules don't hold the first page up")
   check(exec.stop(server, :term, 10s) is :exited(0), "the server stops cleanly")
 }

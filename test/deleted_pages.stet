@@ -3,8 +3,8 @@
 import exec
 import json { Json }
 import web
-import ./slow_game { level, slowed, tiny }
-import ./workshop { check, delete, hire_author, send, start, store, Submission }
+import ./slow_game { level, quickest, slowest, tiny }
+import ./workshop { check, delete, hire_author, publish, start, store, Submission }
 
 data Listed { id: Text, title: Text, author: Text, grid: List<Text>, solution: Text }
 data Page is Json { rules_version: Int, levels: List<Listed>, next: Text? }
@@ -42,12 +42,12 @@ fn check_list_without_verdicts(api: web.Client, ids: [Text], levels: [Submission
 fn main() {
   var server = start()
   boss = workshop.log_in()
-  _ = send(boss, "PUT", "/rules", slowed(0, idle_rules: 0))
+  publish(boss, version: 0, quickest())
   ann = hire_author(boss, "ann")
   levels = [tiny("Quick"), level("Long", moves: 999), tiny("Later")]
   ids = levels.map(new => store(ann, new))
   for id in ids { delete(ann, id) }
-  _ = send(boss, "PUT", "/rules", slowed(1, idle_rules: 197))
+  publish(boss, version: 1, slowest())
 
   check_page_before_slow_level(ann, ids[0])
 

@@ -5,8 +5,10 @@ import json
 import tasks
 import web
 import ./crowds { behind_publishing, behind_searches }
-import ./slow_game { level, slowed, tiny }
-import ./workshop { call, check, delete, delete_all_but, reply_to, send, start, store, with_key }
+import ./slow_game { level, quickest, sliding, slowest, tiny }
+import ./workshop {
+  call, check, delete, delete_all_but, Proposal, publish, reply_to, start, store, with_key,
+}
 
 type Change = publish | create | revise | delete | restore | repair
 
@@ -15,7 +17,7 @@ data Levels { long: Text, shut: Text }
 fn make(boss: web.Client, change: Change, ids: Levels) -> (u16, List<u8>) {
   api = web.Client { ..with_key(boss, change.name), timeout: 20s }
   reply = match change {
-    :publish => reply_to(api, "PUT", "/rules", slowed(0, idle_rules: 0))
+    :publish => reply_to(api, "PUT", "/rules", Proposal(0, quickest()))
     :create => reply_to(api, "POST", "/levels", level("New", moves: 999))
     :revise => reply_to(api, "PUT", "/levels/{ids.long}", level("Longer", moves: 999))
     :delete => call(api, "DELETE", "/levels/{ids.long}")
@@ -45,7 +47,7 @@ fn repeat_too_soon(boss: web.Client) {
     reply = reply_to(api, "POST", "/levels", level("Twin", moves: 999))
     if i == 0 {
       delete(boss, json.parse(reply.body).at("id").text())
-      _ = send(boss, "PUT", "/rules", slowed(2, idle_rules: 197))
+      publish(boss, version: 2, slowest())
     }
 
     (reply.status, reply.body)
@@ -70,7 +72,7 @@ fn main() {
   server = start()
 
   delete_all_but(boss, [ids.shut])
-  _ = send(boss, "PUT", "/rules", slowed(1, idle_rules: 1))
+  publish(boss, version: 1, sliding(idle_rules: 1))
   repeat_too_soon(boss)
   check_repeats(boss, ids, first_replies)
   behind_searches(boss, () => check_repeats(boss, ids, first_replies))

@@ -4,26 +4,21 @@ import exec
 import json
 import tasks
 import web
-import ./workshop {
-  call, check, Goal, Proposal, reply_to, Rule, Ruleset, send, start, Submission, Tile, with_key,
-}
+import ./walking_game { walking }
+import ./workshop { call, check, Proposal, reply_to, Rule, send, start, Submission, Tile, with_key }
 
 const max_levels = 5_000
 
-// The player walks about, and has to collect the one gem unless `spare_gems` is 1. Every list and
-// name is at its limit, and the JSON is all ASCII, as Python's is by default.
-fn proposal(version: Int, spare_gems: Int) -> json.RawJson {
-  name = "💎".repeat(80)
-  var rules = [("@.", ".@"), ("@G", ".@")].map(((before, after)) => {
-    Rule { name, on: "move", direction: "move", before, after }
-  })
-
-  line = `\`.repeat(32)
-  rules.grow_to(200, Rule { name, on: "chain", direction: "right", before: line, after: line })
+// Every list and name is at its limit, and the JSON is all ASCII, as Python's is by default.
+fn largest_proposal(version: Int, spare_gems: Int) -> json.RawJson {
+  (name, line) = ("💎".repeat(80), `\`.repeat(32))
+  var game = walking(spare_gems)
+  for edit rule in game.rules { rule.name = name }
+  game.rules.grow_to(200, Rule { name, on: "chain", direction: "right", before: line, after: line })
   symbols = List.filled_by(94, i => u8(33 + i)).filter(symbol => symbol != '?')
-  tiles = symbols.map(symbol => Tile { name, symbol: "{Char(symbol)}" })
-  win = List.filled(100, Goal { tile: "G", at_most: spare_gems })
-  text = json.encode(Proposal { version, ruleset: Ruleset { tiles, rules, win } })
+  game.tiles = symbols.map(symbol => Tile { name, symbol: "{Char(symbol)}" })
+  game.win = List.filled(100, game.win[0])
+  text = json.encode(Proposal(version, game))
   json.decode<json.RawJson>(text.replace("💎", `\ud83d\udc8e`))
 }
 
@@ -56,7 +51,7 @@ fn delete_and_restore(api: web.Client) {
 fn main() {
   var server = start()
   api = workshop.log_in()
-  _ = send(api, "PUT", "/rules", proposal(0, spare_gems: 0))
+  _ = send(api, "PUT", "/rules", largest_proposal(0, spare_gems: 0))
   rules = json.parse(api.get("/rules").body).at("ruleset").at("rules").items().count()
   check(rules == 200, "every rule is shown")
 
@@ -74,7 +69,7 @@ fn main() {
 
   // With a gem to spare, every level is won before it begins, so it's in two of the lists.
   for is_published in [false, true] {
-    change = proposal(1, spare_gems: 1)
+    change = largest_proposal(1, spare_gems: 1)
     answer = if is_published {
       send(with_key(api, "largest"), "PUT", "/rules", change)
     } else {
@@ -86,7 +81,7 @@ fn main() {
     }
   }
 
-  repeat = reply_to(with_key(api, "largest"), "PUT", "/rules", proposal(1, spare_gems: 1))
+  repeat = reply_to(with_key(api, "largest"), "PUT", "/rules", largest_proposal(1, spare_gems: 1))
   code = copy json.parse(repeat.body).at("error").text()
   check(repeat.status == 409 and code == "already_done", "a repeat is told that it was done")
 

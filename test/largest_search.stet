@@ -3,24 +3,18 @@
 // machine might not finish it in the 30 s that the other routes have.
 import exec
 import web
-import ./workshop { check, Goal, Proposal, Rule, Ruleset, send, start, Submission, Tile }
+import ./walking_game { move_rule, tiles }
+import ./workshop { check, Goal, Proposal, publish, Rule, Ruleset, send, start, Submission }
 
 // Any move takes the player along a trail of t. Beyond it, they flip each tile that they leave.
-fn proposal(version: Int, can_collect: Bool) -> Proposal {
+fn trail_game(can_collect: Bool) -> Ruleset {
   var rules = ["right", "left", "down"].map(direction => {
     Rule { name: "follow", on: "move", direction, before: "@t", after: "#@" }
   })
 
-  for (before, after) in [
-    ("@.", "x@"),
-    ("@x", ".@"),
-    ("@G", if can_collect { ".@" } else { "@G" }),
-  ] {
-    rules.push(Rule { name: "walk", on: "move", direction: "move", before, after })
-  }
-
-  tiles = ". x t # @ G".words().map(symbol => Tile { name: symbol, symbol })
-  Proposal { version, ruleset: Ruleset { tiles, rules, win: [Goal { tile: "G", at_most: 0 }] } }
+  collect = move_rule("@G", if can_collect { ".@" } else { "@G" })
+  rules += [move_rule("@.", "x@"), move_rule("@x", ".@"), collect]
+  Ruleset { tiles: tiles(". x t # @ G"), rules, win: [Goal { tile: "G", at_most: 0 }] }
 }
 
 // A trail of 832 moves winds down to a room, which has the gem at its far end.
@@ -33,14 +27,14 @@ fn level() -> Submission {
 }
 
 fn searched_moves(api: web.Client, path: Url) -> Int {
-  answer = send(api, "POST", path, proposal(1, can_collect: false))
+  answer = send(api, "POST", path, Proposal(1, trail_game(can_collect: false)))
   answer.at("report").at("broken").item(0).at("search").at("searched_moves").int()
 }
 
 fn main() {
   var server = start()
   api = workshop.log_in()
-  _ = send(api, "PUT", "/rules", proposal(0, can_collect: true))
+  publish(api, version: 0, trail_game(can_collect: true))
   _ = send(api, "POST", "/levels", level())
 
   // Strings of up to 844 moves reach 25,422 boards, and each further move gives 2.4 times as many.

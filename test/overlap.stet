@@ -4,8 +4,8 @@ import exec
 import json
 import tasks
 import web
-import ./slow_game { level, proposal }
-import ./workshop { call, check, Goal, send, start, status_of, Submission }
+import ./slow_game { level, quickest, slowest }
+import ./workshop { call, check, Goal, Proposal, publish, send, start, status_of, Submission }
 
 fn count_playable(api: web.Client) -> Int {
   json.parse(api.get("/levels?playable=true").body).at("levels").items().count()
@@ -20,7 +20,7 @@ fn shrink(api: web.Client, id: Str) {
 fn save_during_publishing(api: web.Client, id: Str, moves: Int) {
   _ = tasks.map_index(2, i => {
     if i == 0 {
-      check(status_of(api, "PUT", "/rules", proposal(2, is_slow: true)) == 200, "it's published")
+      check(status_of(api, "PUT", "/rules", Proposal(2, slowest())) == 200, "it's published")
       return
     }
 
@@ -37,7 +37,7 @@ fn save_during_publishing(api: web.Client, id: Str, moves: Int) {
 
 // The rules change while a new level and a revised one are being played under the old ones.
 fn publish_during_saves(api: web.Client, id: Str, moves: Int) {
-  var unwinnable = proposal(3, is_slow: true)
+  var unwinnable = Proposal(3, slowest())
   unwinnable.ruleset.win = [Goal { tile: "@", at_most: 0 }]
   statuses = tasks.map_index(3, i => match i {
     0 => status_of(api, "POST", "/levels", level("New", moves))
@@ -58,7 +58,7 @@ fn publish_during_restore(api: web.Client, id: Str) {
   statuses = tasks.map_index(2, i => {
     if i == 0 { return call(api, "POST", "/levels/{id}/restore").status }
     _ = tasks.sleep(300ms)
-    status_of(api, "PUT", "/rules", proposal(4, is_slow: false))
+    status_of(api, "PUT", "/rules", Proposal(4, quickest()))
   })
 
   check(statuses == [200, 200], "the level is restored, and the rules are saved")
@@ -68,7 +68,7 @@ fn publish_during_restore(api: web.Client, id: Str) {
 fn main() {
   var server = start()
   api = workshop.log_in()
-  _ = send(api, "PUT", "/rules", proposal(0, is_slow: true))
+  publish(api, version: 0, slowest())
 
   // Builds and machines differ, so this finds how many moves take about 2 s.
   began = Clock.monotonic()
@@ -76,7 +76,7 @@ fn main() {
   moves = 2 * (1_000 / (Clock.monotonic() - began).ms()) + 1
 
   shrink(api, id)
-  _ = send(api, "PUT", "/rules", proposal(1, is_slow: false))
+  publish(api, version: 1, quickest())
   _ = send(api, "PUT", "/levels/{id}", level("First", moves))
   save_during_publishing(api, id, moves)
 

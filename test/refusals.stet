@@ -4,10 +4,10 @@ import exec
 import tasks
 import web
 import ./crowds { behind_publishing, behind_searches }
-import ./slow_game { level, slowed, tiny }
+import ./slow_game { level, quickest, slowest, tiny }
 import ./workshop {
-  call, check, delete, delete_all_but, hire_author, send, start, status_of, store, Submission,
-  with_key,
+  call, check, delete, delete_all_but, hire_author, Proposal, publish, start, status_of, store,
+  Submission, with_key,
 }
 
 // The levels are all Ann's. `later` and `long` are deleted, and `shut` isn't playable.
@@ -66,7 +66,7 @@ fn Studio.check_refusals(self) {
       check(call(api, "DELETE", "/levels/{id}").status == status, "the deletion is refused")
     }
 
-    stale = slowed(0, idle_rules: 197)
+    stale = Proposal(0, slowest())
     check(status_of(boss, "PUT", "/rules", stale) == 409, "another version is refused")
   }
 }
@@ -85,7 +85,7 @@ fn Studio.check_full_workshop(self) {
 fn main() {
   var server = start()
   boss = workshop.log_in()
-  _ = send(boss, "PUT", "/rules", slowed(0, idle_rules: 0))
+  publish(boss, version: 0, quickest())
   ann = hire_author(boss, "ann")
   studio = Studio {
     boss: web.Client { ..workshop.log_in(), timeout: 20s },
@@ -103,7 +103,7 @@ fn main() {
   server = start()
 
   delete_all_but(boss, [studio.quick, studio.shut])
-  _ = send(boss, "PUT", "/rules", slowed(1, idle_rules: 197))
+  publish(boss, version: 1, slowest())
   studio.check_refusals()
   behind_searches(boss, () => studio.check_refusals())
   studio.check_full_workshop()

@@ -4,8 +4,8 @@ import exec
 import json
 import tasks
 import web
-import ./search_game { field, proposal }
-import ./workshop { call, check, send, start, status_of }
+import ./search_game { field, pushing }
+import ./workshop { call, check, Proposal, publish, send, start, status_of }
 
 // `change` returns its request's status. This returns the repair's, and its error code.
 fn repair_during(api: web.Client, id: Str, change: concurrent fn() -> Int) -> Text {
@@ -24,7 +24,7 @@ fn repair_during(api: web.Client, id: Str, change: concurrent fn() -> Int) -> Te
 fn main() {
   var server = start()
   api = workshop.log_in()
-  _ = send(api, "PUT", "/rules", proposal(0))
+  publish(api, version: 0, pushing())
   (kept, deleted) = (
     send(api, "POST", "/levels", field("First")).at("id").text(),
     send(api, "POST", "/levels", field("Second")).at("id").text(),
@@ -34,7 +34,7 @@ fn main() {
     repair_during(api, kept, () => status_of(api, "PUT", "/levels/{kept}", field("Renamed")))
   check(answer == "409 changed", "an edit stops the repair")
 
-  answer = repair_during(api, kept, () => status_of(api, "PUT", "/rules", proposal(1)))
+  answer = repair_during(api, kept, () => status_of(api, "PUT", "/rules", Proposal(1, pushing())))
   check(answer == "409 changed", "a publishing stops it, even of the same rules")
 
   level = json.parse(api.get("/levels/{kept}").body)

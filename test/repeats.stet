@@ -4,9 +4,9 @@ import exec
 import json
 import web
 import ./crowds { behind_searches }
-import ./slow_game { level, slowed, tiny }
+import ./slow_game { level, quickest, slowest, tiny }
 import ./workshop {
-  call, check, delete, hire_author, reply_to, send, set_role, start, status_of, store, with_key,
+  call, check, delete, hire_author, publish, reply_to, set_role, start, status_of, store, with_key,
 }
 
 fn check_same(repeat: web.Response, first: web.Response) {
@@ -22,7 +22,7 @@ fn repeat_after_rule_change(boss: web.Client) {
   replaced = reply_to(replacing, "PUT", "/levels/{id}", longer)
   check(stored.status == 201 and replaced.status == 200, "it's stored and replaced")
   delete(ann, id)
-  _ = send(boss, "PUT", "/rules", slowed(1, idle_rules: 197))
+  publish(boss, version: 1, slowest())
 
   check_same(reply_to(storing, "POST", "/levels", long), stored)
   check_same(reply_to(replacing, "PUT", "/levels/{id}", longer), replaced)
@@ -53,7 +53,7 @@ fn repeat_behind_searches(boss: web.Client) {
 fn main() {
   var server = start()
   boss = workshop.log_in()
-  _ = send(boss, "PUT", "/rules", slowed(0, idle_rules: 0))
+  publish(boss, version: 0, quickest())
   repeat_after_rule_change(boss)
   repeat_behind_searches(boss)
   check(exec.stop(server, :term, 10s) is :exited(0), "the server stops cleanly")

@@ -4,24 +4,18 @@ import exec
 import json
 import tasks
 import web
-import ./workshop { check, Goal, Proposal, Rule, Ruleset, send, start, status_of, Submission, Tile }
+import ./walking_game { walking }
+import ./workshop { check, Proposal, publish, Rule, Ruleset, send, start, status_of, Submission }
 
 const max_levels = 5_000
 const late_levels = 500
 
-// The player walks about, and has to collect the one gem unless `spare_gems` is 1.
-fn proposal(version: Int, spare_gems: Int) -> Proposal {
-  var rules = [("@.", ".@"), ("@G", ".@")].map(((before, after)) => {
-    Rule { name: "walk", on: "move", direction: "move", before, after }
-  })
-
-  idle = Rule { name: "x".repeat(80), on: "chain", direction: "any", before: "G#", after: "#G" }
-  rules.grow_to(200, idle)
-  tiles = ". @ G #".words().map(symbol => Tile { name: symbol, symbol })
-  Proposal {
-    version,
-    ruleset: Ruleset { tiles, rules, win: [Goal { tile: "G", at_most: spare_gems }] },
-  }
+// All but two of its 200 rules never match.
+fn many_rules(spare_gems: Int) -> Ruleset {
+  var game = walking(spare_gems)
+  unused = Rule { name: "x".repeat(80), on: "chain", direction: "any", before: "G#", after: "#G" }
+  game.rules.grow_to(200, unused)
+  game
 }
 
 // A 32 by 32 level that's won by its last move. `moves` is even.
@@ -39,7 +33,7 @@ fn main() {
   var server = start()
   api = workshop.log_in()
 
-  _ = send(api, "PUT", "/rules", proposal(0, spare_gems: 0))
+  publish(api, version: 0, many_rules(spare_gems: 0))
   longest = send(api, "POST", "/levels", level(moves: 1_000)).at("id").text()
   replay = json.parse(api.get("/levels/{longest}/replay").body)
   check(replay.at("frames").item(1_000).at("status").text() == "won", "the last move wins")
@@ -47,7 +41,7 @@ fn main() {
 
   // With a gem to spare, every level is won before it begins.
   _ = tasks.map_index(2, i => {
-    if i == 0 { _ = send(api, "PUT", "/rules", proposal(1, spare_gems: 1)) }
+    if i == 0 { publish(api, version: 1, many_rules(spare_gems: 1)) }
     if i == 1 { submit(api, late_levels, moves: 10) }
   })
 
@@ -59,7 +53,7 @@ fn main() {
   playable = json.parse(api.get("/levels?playable=true").body)
   check(playable.at("levels").items().count() == 0, "no level is playable")
 
-  preview = send(api, "POST", "/rules/preview", proposal(2, spare_gems: 0))
+  preview = send(api, "POST", "/rules/preview", Proposal(2, many_rules(spare_gems: 0)))
   check(
     preview.at("report").at("fixed").items().count() == max_levels,
     "going back fixes every level",

@@ -3,8 +3,8 @@
 import exec
 import tasks
 import web
-import ./search_game { field, proposal, warehouse }
-import ./workshop { check, send, Sketch, start, status_of, Submission }
+import ./search_game { field, pushing, warehouse }
+import ./workshop { check, Proposal, publish, send, Sketch, start, status_of, Submission }
 
 const searches = 60
 
@@ -33,14 +33,14 @@ fn keep_working(api: web.Client) {
   // Nor does a request that's refused.
   began = Clock.monotonic()
   check(search(api, "nothing", 1) == 404 and search(api, "nothing", 2) == 404, "it isn't found")
-  stale = status_of(api, "POST", "/rules/preview?search=true", proposal(0))
+  stale = status_of(api, "POST", "/rules/preview?search=true", Proposal(0, pushing()))
   check(stale == 409 and Clock.monotonic() - began < 10s, "a refusal doesn't wait")
 }
 
 fn main() {
   var server = start()
   api = workshop.log_in()
-  _ = send(api, "PUT", "/rules", proposal(0))
+  publish(api, version: 0, pushing())
   id = send(api, "POST", "/levels", warehouse()).at("id").text()
   saved = api.get("/levels/{id}").body
 

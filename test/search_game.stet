@@ -1,18 +1,14 @@
 // A game whose searches take a long time, though its levels are quick to save.
-import ./workshop { Goal, Proposal, Rule, Ruleset, Submission, Tile }
+import ./walking_game { idle_rule, move_rule, tiles, walking }
+import ./workshop { Ruleset, Submission }
 
-// The player walks, pushes crates and has to collect the gem. Each move also tries ten rules that
-// match almost everywhere and change nothing, which takes about a millisecond.
-pub fn proposal(version: Int) -> Proposal {
-  var rules = [("@.", ".@"), ("@C.", ".@C"), ("@G", ".@")].map(((before, after)) => {
-    Rule { name: "walk", on: "move", direction: "move", before, after }
-  })
-
-  anything = "?".repeat(16)
-  idle = Rule { name: "idle", on: "chain", direction: "any", before: anything, after: anything }
-  rules.grow_by(10, idle)
-  tiles = ". @ C G".words().map(symbol => Tile { name: symbol, symbol })
-  Proposal { version, ruleset: Ruleset { tiles, rules, win: [Goal { tile: "G", at_most: 0 }] } }
+// The player pushes crates. Each move also tries ten idle rules, which takes about a millisecond.
+pub fn pushing() -> Ruleset {
+  var game = walking()
+  game.tiles += tiles("C")
+  game.rules.push(move_rule("@C.", ".@C"))
+  game.rules.grow_by(10, idle_rule())
+  game
 }
 
 // Its solution doesn't win. A search takes seconds to find one that does.

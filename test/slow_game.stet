@@ -1,29 +1,21 @@
-// A game that's valid, but far too slow to replay within a request's time limit.
-import ./workshop { Goal, Proposal, Rule, Ruleset, Submission, Tile }
+// A game that can be made far too slow to replay within a request's time limit.
+import ./walking_game { idle_rule, walking }
+import ./workshop { Rule, Ruleset, Submission }
 
-// The player walks, and has to collect the gem.
-pub fn proposal(version: Int, is_slow: Bool) -> Proposal {
-  if is_slow { slowed(version, idle_rules: 197) } else { with_chain_rules(version, []) }
+// The player slides on ice, and every step of that tries the idle rules. Each of those adds about
+// 2 s to a level of 999 moves.
+pub fn sliding(idle_rules: Size) -> Ruleset {
+  var game = walking()
+  game.rules.push(Rule { name: "slide", on: "chain", direction: "move", before: "@.", after: ".@" })
+  game.rules.grow_by(idle_rules, idle_rule())
+  game
 }
 
-// They also slide on ice, and every step of that tries rules that match almost everywhere and
-// change nothing. Each of those adds about 2 s to a level of 999 moves.
-pub fn slowed(version: Int, idle_rules: Size) -> Proposal {
-  slide = Rule { name: "slide", on: "chain", direction: "move", before: "@.", after: ".@" }
-  anything = "?".repeat(16)
-  idle = Rule { name: "idle", on: "chain", direction: "any", before: anything, after: anything }
-  with_chain_rules(version, [slide] + List.filled(idle_rules, idle))
-}
+// Any level replays in a moment.
+pub fn quickest() -> Ruleset { sliding(idle_rules: 0) }
 
-fn with_chain_rules(version: Int, chain_rules: [Rule]) -> Proposal {
-  var rules = [("@.", ".@"), ("@G", ".@")].map(((before, after)) => {
-    Rule { name: "walk", on: "move", direction: "move", before, after }
-  })
-
-  rules.extend(chain_rules)
-  tiles = ". # @ G".words().map(symbol => Tile { name: symbol, symbol })
-  Proposal { version, ruleset: Ruleset { tiles, rules, win: [Goal { tile: "G", at_most: 0 }] } }
-}
+// A level of 999 moves takes minutes.
+pub fn slowest() -> Ruleset { sliding(idle_rules: 197) }
 
 // The player paces the top row, and collects the gem with the last move. `moves` is odd.
 pub fn level(title: Str, moves: Int) -> Submission {

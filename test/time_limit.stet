@@ -2,13 +2,13 @@
 // and none may save anything, then or later. Work takes no time in a scene, so this is a script.
 import exec
 import tasks
-import ./slow_game { level, proposal }
-import ./workshop { check, send, start, status_of, with_key }
+import ./slow_game { level, slowest }
+import ./workshop { check, publish, send, start, status_of, with_key }
 
 fn main() {
   var server = start()
   api = workshop.log_in()
-  _ = send(api, "PUT", "/rules", proposal(0, is_slow: true))
+  publish(api, version: 0, slowest())
   id = send(api, "POST", "/levels", level("Short", moves: 1)).at("id").text()
   saved = api.get("/levels").body
 

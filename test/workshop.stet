@@ -16,6 +16,8 @@ pub data Goal { tile: Text, at_most: Int }
 pub data Ruleset { tiles: List<Tile>, rules: List<Rule>, win: List<Goal> }
 pub data Proposal is Json { version: Int, ruleset: Ruleset }
 
+pub fn Proposal.new(version: Int, ruleset: Ruleset) -> Proposal { Proposal { version, ruleset } }
+
 const admin = Login { name: "boss", password: "a long password" }
 
 // Starts the server, and waits until it says that it's ready.
@@ -64,6 +66,11 @@ pub fn set_role(boss: web.Client, name: Str, role: Str) {
 
 pub fn with_key(api: web.Client, key: Str) -> web.Client {
   web.Client { ..api, headers: [("idempotency-key", key)] }
+}
+
+// `version` is the one that's being replaced.
+pub fn publish(api: web.Client, version: Int, ruleset: Ruleset) {
+  _ = send(api, "PUT", "/rules", Proposal(version, ruleset))
 }
 
 // Returns the new level's id.
