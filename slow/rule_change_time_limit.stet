@@ -1,15 +1,14 @@
 // Previews and publishes rules under which the stored levels take hours to replay. Both requests
 // pass their limit of 10 minutes, and nothing may be saved. README.md says how to run this.
-import exec
 import tasks
 import ../test/slow_game { level, quickest, slowest }
-import ../test/workshop { check, Proposal, publish, send, start, status_of }
+import ../test/workshop { check, Proposal, publish, start, status_of, stop, store }
 
 fn main() {
   var server = start()
   api = workshop.log_in()
   publish(api, version: 0, quickest())
-  for _ in 0..50 { _ = send(api, "POST", "/levels", level("Long", moves: 999)) }
+  for _ in 0..50 { _ = store(api, level("Long", moves: 999)) }
   (rules, levels) = (api.get("/rules").body, api.get("/levels").body)
 
   slow = Proposal(1, slowest())
@@ -22,7 +21,7 @@ fn main() {
   })
 
   check(statuses == [503, 504], "both requests are stopped")
-  check(exec.stop(server, :term, 10s) is :exited(0), "the replays have really ended")
+  stop(server, "the replays have really ended")
   server = start()
   check(
     api.get("/rules").body == rules and api.get("/levels").body == levels,
@@ -32,5 +31,5 @@ fn main() {
     status_of(api, "PUT", "/rules", Proposal(1, quickest())) == 200,
     "other rules are published",
   )
-  check(exec.stop(server, :term, 10s) is :exited(0), "the server stops cleanly")
+  stop(server)
 }

@@ -1,15 +1,14 @@
 // Previews rules with searches that take hours, though the replays are quick. The request passes
 // its limit of 10 minutes, and nothing may be saved. README.md says how to run this.
-import exec
 import ../test/search_game { pushing, warehouse }
-import ../test/workshop { check, Proposal, publish, send, start, status_of, Submission }
+import ../test/workshop { check, Proposal, publish, start, status_of, stop, store, Submission }
 
 fn main() {
-  var server = start()
+  server = start()
   api = workshop.log_in()
   publish(api, version: 0, pushing())
   playable = Submission { ..warehouse(), solution: "D".repeat(31) }
-  for _ in 0..50 { _ = send(api, "POST", "/levels", playable) }
+  for _ in 0..50 { _ = store(api, playable) }
   (rules, levels) = (api.get("/rules").body, api.get("/levels").body)
 
   began = Clock.monotonic()
@@ -20,5 +19,5 @@ fn main() {
     api.get("/rules").body == rules and api.get("/levels").body == levels,
     "nothing has changed",
   )
-  check(exec.stop(server, :term, 10s) is :exited(0), "the search has really ended")
+  stop(server, "the search has really ended")
 }

@@ -1,10 +1,9 @@
 // Filters the deleted levels, when those after the only match would take a minute to replay. Work
 // takes no time in a scene, so this is a script.
-import exec
 import json
 import web
 import ./slow_game { level, quickest, sliding, tiny }
-import ./workshop { check, delete, hire_author, publish, start, store }
+import ./workshop { check, delete, hire_author, publish, start, stop, store }
 
 // Returns the page's `next`.
 fn check_first_page(api: web.Client, stuck: Str) -> Text {
@@ -17,7 +16,7 @@ fn check_first_page(api: web.Client, stuck: Str) -> Text {
 }
 
 fn main() {
-  var server = start()
+  server = start()
   boss = workshop.log_in()
   publish(boss, version: 0, quickest())
   ann = hire_author(boss, "ann")
@@ -32,5 +31,5 @@ fn main() {
 
   publish(boss, version: 1, sliding(idle_rules: 1))
   check(check_first_page(ann, stuck) == next, "slower rules don't hold the first page up")
-  check(exec.stop(server, :term, 10s) is :exited(0), "the server stops cleanly")
+  stop(server)
 }

@@ -1,10 +1,9 @@
 // Lists the deleted levels when one of them would take minutes to replay. Work takes no time in a
 // scene, so this is a script.
-import exec
 import json { Json }
 import web
 import ./slow_game { level, quickest, slowest, tiny }
-import ./workshop { check, delete, hire_author, publish, start, store, Submission }
+import ./workshop { check, delete, hire_author, publish, start, stop, store, Submission }
 
 data Listed { id: Text, title: Text, author: Text, grid: List<Text>, solution: Text }
 data Page is Json { rules_version: Int, levels: List<Listed>, next: Text? }
@@ -40,7 +39,7 @@ fn check_list_without_verdicts(api: web.Client, ids: [Text], levels: [Submission
 }
 
 fn main() {
-  var server = start()
+  server = start()
   boss = workshop.log_in()
   publish(boss, version: 0, quickest())
   ann = hire_author(boss, "ann")
@@ -55,5 +54,5 @@ fn main() {
   check_list_without_verdicts(bob, ids, levels)
   restored = json.parse(ann.post("/levels/{ids[2]}/restore", :empty).body)
   check(restored.at("verdict").at("playable").bool(), "Later is restored by its id")
-  check(exec.stop(server, :term, 10s) is :exited(0), "the server stops cleanly")
+  stop(server)
 }

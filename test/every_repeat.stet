@@ -7,7 +7,8 @@ import web
 import ./crowds { behind_publishing, behind_searches }
 import ./slow_game { level, quickest, sliding, slowest, tiny }
 import ./workshop {
-  call, check, delete, delete_all_but, Proposal, publish, reply_to, start, store, with_key,
+  call, check, delete, delete_all_but, impatient, Proposal, publish, reply_to, start, stop, store,
+  with_key,
 }
 
 type Change = publish | create | revise | delete | restore | repair
@@ -15,7 +16,7 @@ type Change = publish | create | revise | delete | restore | repair
 data Levels { long: Text, shut: Text }
 
 fn make(boss: web.Client, change: Change, ids: Levels) -> (u16, List<u8>) {
-  api = web.Client { ..with_key(boss, change.name), timeout: 20s }
+  api = impatient(with_key(boss, change.name))
   reply = match change {
     :publish => reply_to(api, "PUT", "/rules", Proposal(0, quickest()))
     :create => reply_to(api, "POST", "/levels", level("New", moves: 999))
@@ -76,5 +77,5 @@ fn main() {
   repeat_too_soon(boss)
   check_repeats(boss, ids, first_replies)
   behind_searches(boss, () => check_repeats(boss, ids, first_replies))
-  check(exec.stop(server, :term, 10s) is :exited(0), "the server stops cleanly")
+  stop(server)
 }

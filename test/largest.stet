@@ -1,11 +1,13 @@
 // Sends each of the workshop's routes its largest request, and has it make its largest reply. The
 // server library has default limits of its own, and none may refuse what README.md allows.
-import exec
 import json
 import tasks
 import web
 import ./walking_game { walking }
-import ./workshop { call, check, Proposal, reply_to, Rule, send, start, Submission, Tile, with_key }
+import ./workshop {
+  call, check, delete, error_code, Proposal, reply_to, Rule, send, start, stop, store, Submission,
+  Tile, with_key,
+}
 
 const max_levels = 5_000
 
@@ -33,9 +35,7 @@ fn level(move: Str) -> Submission {
 fn delete_and_restore(api: web.Client) {
   listed = json.parse(api.get("/levels?limit=101").body)
   ids = listed.at("levels").items().map(shown => copy shown.at("id").text())
-  for id in ids {
-    check(call(api, "DELETE", "/levels/{id}").status == 204, "it's deleted")
-  }
+  for id in ids { delete(api, id) }
 
   for verdicts in [true, false] {
     page = json.parse(api.get("/levels?deleted=true&limit=200&verdicts={verdicts}").body)
@@ -49,19 +49,19 @@ fn delete_and_restore(api: web.Client) {
 }
 
 fn main() {
-  var server = start()
+  server = start()
   api = workshop.log_in()
   _ = send(api, "PUT", "/rules", largest_proposal(0, spare_gems: 0))
   rules = json.parse(api.get("/rules").body).at("ruleset").at("rules").items().count()
   check(rules == 200, "every rule is shown")
 
-  id = send(api, "POST", "/levels", level("L")).at("id").text()
+  id = store(api, level("L"))
   frames = json.parse(api.get("/levels/{id}/replay").body).at("frames").items().count()
   check(frames == 1_001, "every board is shown")
   _ = send(api, "PUT", "/levels/{id}", level("R"))
 
   tasks.each_index(4, first => {
-    for _ in 1 + first..max_levels by 4 { _ = send(api, "POST", "/levels", level("R")) }
+    for _ in 1 + first..max_levels by 4 { _ = store(api, level("R")) }
   })
 
   page = json.parse(api.get("/levels?limit=200").body).at("levels").items().count()
@@ -82,9 +82,9 @@ fn main() {
   }
 
   repeat = reply_to(with_key(api, "largest"), "PUT", "/rules", largest_proposal(1, spare_gems: 1))
-  code = copy json.parse(repeat.body).at("error").text()
+  code = error_code(repeat)
   check(repeat.status == 409 and code == "already_done", "a repeat is told that it was done")
 
   delete_and_restore(api)
-  check(exec.stop(server, :term, 10s) is :exited(0), "the server stops cleanly")
+  stop(server)
 }

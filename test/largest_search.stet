@@ -1,10 +1,11 @@
 // Searches the largest grid up to the greatest limit, with over 800 moves to each board, which
 // takes more memory than the server library allows by default. It's sent as a preview, since a busy
 // machine might not finish it in the 30 s that the other routes have.
-import exec
 import web
 import ./walking_game { move_rule, tiles }
-import ./workshop { check, Goal, Proposal, publish, Rule, Ruleset, send, start, Submission }
+import ./workshop {
+  check, Goal, Proposal, publish, Rule, Ruleset, send, start, stop, store, Submission,
+}
 
 // Any move takes the player along a trail of t. Beyond it, they flip each tile that they leave.
 fn trail_game(can_collect: Bool) -> Ruleset {
@@ -32,14 +33,14 @@ fn searched_moves(api: web.Client, path: Url) -> Int {
 }
 
 fn main() {
-  var server = start()
+  server = start()
   api = workshop.log_in()
   publish(api, version: 0, trail_game(can_collect: true))
-  _ = send(api, "POST", "/levels", level())
+  _ = store(api, level())
 
   // Strings of up to 844 moves reach 25,422 boards, and each further move gives 2.4 times as many.
   check(searched_moves(api, "/rules/preview?search=true") == 845, "the default limit stops it")
   largest = searched_moves(api, "/rules/preview?search=true&board_limit=200000")
   check(largest == 847, "the greatest limit stops it")
-  check(exec.stop(server, :term, 10s) is :exited(0), "the server stops cleanly")
+  stop(server)
 }

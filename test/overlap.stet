@@ -1,20 +1,19 @@
 // Saves levels while the rules change, when each level takes seconds to replay. That's more than a
 // change to the store may take. Work takes no time in a scene, so this is a script.
-import exec
 import json
 import tasks
 import web
-import ./slow_game { level, quickest, slowest }
-import ./workshop { call, check, Goal, Proposal, publish, send, start, status_of, Submission }
+import ./slow_game { level, quickest, slowest, tiny }
+import ./workshop {
+  call, check, delete, Goal, Proposal, publish, send, start, status_of, stop, store,
+}
 
 fn count_playable(api: web.Client) -> Int {
   json.parse(api.get("/levels?playable=true").body).at("levels").items().count()
 }
 
 // Leaves a level that takes no time to replay, so that the next change of rules is quick.
-fn shrink(api: web.Client, id: Str) {
-  _ = send(api, "PUT", "/levels/{id}", Submission { title: "Tiny", grid: ["@G"], solution: "R" })
-}
+fn shrink(api: web.Client, id: Str) { _ = send(api, "PUT", "/levels/{id}", tiny("Tiny")) }
 
 // An author keeps revising a level for as long as the lead is publishing.
 fn save_during_publishing(api: web.Client, id: Str, moves: Int) {
@@ -54,7 +53,7 @@ fn publish_during_saves(api: web.Client, id: Str, moves: Int) {
 
 // The rules change back while a deleted level is being played under the old ones.
 fn publish_during_restore(api: web.Client, id: Str) {
-  check(call(api, "DELETE", "/levels/{id}").status == 204, "the level is deleted")
+  delete(api, id)
   statuses = tasks.map_index(2, i => {
     if i == 0 { return call(api, "POST", "/levels/{id}/restore").status }
     _ = tasks.sleep(300ms)
@@ -66,13 +65,13 @@ fn publish_during_restore(api: web.Client, id: Str) {
 }
 
 fn main() {
-  var server = start()
+  server = start()
   api = workshop.log_in()
   publish(api, version: 0, slowest())
 
   // Builds and machines differ, so this finds how many moves take about 2 s.
   began = Clock.monotonic()
-  id = send(api, "POST", "/levels", level("First", moves: 1)).at("id").text()
+  id = store(api, level("First", moves: 1))
   moves = 2 * (1_000 / (Clock.monotonic() - began).ms()) + 1
 
   shrink(api, id)
@@ -86,5 +85,5 @@ fn main() {
   // With the other level made small, the rules change before the restore's replay ends.
   shrink(api, json.parse(api.get("/levels").body).at("levels").item(1).at("id").text())
   publish_during_restore(api, id)
-  check(exec.stop(server, :term, 10s) is :exited(0), "the server stops cleanly")
+  stop(server)
 }

@@ -6,8 +6,8 @@ import web
 import ./crowds { behind_publishing, behind_searches }
 import ./slow_game { level, quickest, slowest, tiny }
 import ./workshop {
-  call, check, delete, delete_all_but, hire_author, Proposal, publish, start, status_of, store,
-  Submission, with_key,
+  call, check, delete, delete_all_but, hire_author, impatient, Proposal, publish, start, status_of,
+  stop, store, Submission, with_key,
 }
 
 // The levels are all Ann's. `later` and `long` are deleted, and `shut` isn't playable.
@@ -88,7 +88,7 @@ fn main() {
   publish(boss, version: 0, quickest())
   ann = hire_author(boss, "ann")
   studio = Studio {
-    boss: web.Client { ..workshop.log_in(), timeout: 20s },
+    boss: impatient(workshop.log_in()),
     ann: copy ann,
     bob: hire_author(boss, "bob"),
     quick: store(ann, tiny("Quick")),
@@ -107,5 +107,5 @@ fn main() {
   studio.check_refusals()
   behind_searches(boss, () => studio.check_refusals())
   studio.check_full_workshop()
-  check(exec.stop(server, :term, 10s) is :exited(0), "the server stops cleanly")
+  stop(server)
 }

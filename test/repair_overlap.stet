@@ -1,11 +1,10 @@
 // Changes a level or the rules while a repair is searching for a solution that it would save. Work
 // takes no time in a scene, so this is a script.
-import exec
 import json
 import tasks
 import web
 import ./search_game { field, pushing }
-import ./workshop { call, check, Proposal, publish, send, start, status_of }
+import ./workshop { call, check, Proposal, publish, start, status_of, stop, store }
 
 // `change` returns its request's status. This returns the repair's, and its error code.
 fn repair_during(api: web.Client, id: Str, change: concurrent fn() -> Int) -> Text {
@@ -22,13 +21,10 @@ fn repair_during(api: web.Client, id: Str, change: concurrent fn() -> Int) -> Te
 }
 
 fn main() {
-  var server = start()
+  server = start()
   api = workshop.log_in()
   publish(api, version: 0, pushing())
-  (kept, deleted) = (
-    send(api, "POST", "/levels", field("First")).at("id").text(),
-    send(api, "POST", "/levels", field("Second")).at("id").text(),
-  )
+  (kept, deleted) = (store(api, field("First")), store(api, field("Second")))
 
   var answer =
     repair_during(api, kept, () => status_of(api, "PUT", "/levels/{kept}", field("Renamed")))
@@ -49,5 +45,5 @@ fn main() {
 
   answer = repair_during(api, kept, () => status_of(api, "POST", "/levels", field("Third")))
   check(answer == "200 repaired", "another level's save doesn't stop it")
-  check(exec.stop(server, :term, 10s) is :exited(0), "the server stops cleanly")
+  stop(server)
 }

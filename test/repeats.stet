@@ -1,12 +1,12 @@
 // Repeats changes that went through, when doing them again would take too long. Work takes no time
 // in a scene, so this is a script.
-import exec
 import json
 import web
 import ./crowds { behind_searches }
 import ./slow_game { level, quickest, slowest, tiny }
 import ./workshop {
-  call, check, delete, hire_author, publish, reply_to, set_role, start, status_of, store, with_key,
+  call, check, delete, error_code, hire_author, publish, reply_to, set_role, start, status_of, stop,
+  store, with_key,
 }
 
 fn check_same(repeat: web.Response, first: web.Response) {
@@ -29,7 +29,7 @@ fn repeat_after_rule_change(boss: web.Client) {
   check(json.parse(ann.get("/levels").body).at("levels").items().count() == 0, "nothing is stored")
 
   reused = reply_to(storing, "POST", "/levels", tiny("Quick"))
-  code = copy json.parse(reused.body).at("error").text()
+  code = error_code(reused)
   check(reused.status == 409 and code == "key_reused", "another request can't use the key")
 
   twice = web.Client { ..ann, headers: storing.headers + replacing.headers }
@@ -51,10 +51,10 @@ fn repeat_behind_searches(boss: web.Client) {
 }
 
 fn main() {
-  var server = start()
+  server = start()
   boss = workshop.log_in()
   publish(boss, version: 0, quickest())
   repeat_after_rule_change(boss)
   repeat_behind_searches(boss)
-  check(exec.stop(server, :term, 10s) is :exited(0), "the server stops cleanly")
+  stop(server)
 }

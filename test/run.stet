@@ -5,7 +5,9 @@ import json
 import tasks
 import web
 import ./walking_game { walking }
-import ./workshop { check, Proposal, publish, Rule, Ruleset, send, start, status_of, Submission }
+import ./workshop {
+  check, Proposal, publish, Rule, Ruleset, send, start, status_of, stop, store, Submission,
+}
 
 const max_levels = 5_000
 const late_levels = 500
@@ -26,7 +28,7 @@ fn level(moves: Int) -> Submission {
 }
 
 fn submit(api: web.Client, count: Int, moves: Int) {
-  for _ in 0..count { _ = send(api, "POST", "/levels", level(moves)) }
+  for _ in 0..count { _ = store(api, level(moves)) }
 }
 
 fn main() {
@@ -34,7 +36,7 @@ fn main() {
   api = workshop.log_in()
 
   publish(api, version: 0, many_rules(spare_gems: 0))
-  longest = send(api, "POST", "/levels", level(moves: 1_000)).at("id").text()
+  longest = store(api, level(moves: 1_000))
   replay = json.parse(api.get("/levels/{longest}/replay").body)
   check(replay.at("frames").item(1_000).at("status").text() == "won", "the last move wins")
   submit(api, max_levels - late_levels - 1, moves: 10)
@@ -58,5 +60,5 @@ fn main() {
     preview.at("report").at("fixed").items().count() == max_levels,
     "going back fixes every level",
   )
-  check(exec.stop(server, :term, 10s) is :exited(0), "the server stops cleanly")
+  stop(server)
 }

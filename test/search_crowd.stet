@@ -1,10 +1,9 @@
 // Sends far more searches than there are cores, each too long for its limit of 30 s. Saves and
 // logins have to go on meanwhile. Work takes no time in a scene, so this is a script.
-import exec
 import tasks
 import web
 import ./search_game { field, pushing, warehouse }
-import ./workshop { check, Proposal, publish, send, Sketch, start, status_of, Submission }
+import ./workshop { check, Proposal, publish, Sketch, start, status_of, stop, store, Submission }
 
 const searches = 60
 
@@ -22,10 +21,7 @@ fn keep_working(api: web.Client) {
   for _ in 0..4 {
     _ = tasks.sleep(2s)
     began = Clock.monotonic()
-    _ = send(workshop.log_in(), "POST", "/levels", Submission {
-      ..field("New"),
-      solution: "RL".repeat(100),
-    })
+    _ = store(workshop.log_in(), Submission { ..field("New"), solution: "RL".repeat(100) })
 
     check(Clock.monotonic() - began < 10s, "a login and a save don't wait for the searches")
   }
@@ -38,10 +34,10 @@ fn keep_working(api: web.Client) {
 }
 
 fn main() {
-  var server = start()
+  server = start()
   api = workshop.log_in()
   publish(api, version: 0, pushing())
-  id = send(api, "POST", "/levels", warehouse()).at("id").text()
+  id = store(api, warehouse())
   saved = api.get("/levels/{id}").body
 
   tasks.each_index(searches + 1, i => {
@@ -56,5 +52,5 @@ fn main() {
     status_of(api, "POST", "/solve", Sketch { grid: ["@G"] }) == 200,
     "the slots are free again",
   )
-  check(exec.stop(server, :term, 10s) is :exited(0), "the searches have really ended")
+  stop(server, "the searches have really ended")
 }

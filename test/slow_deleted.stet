@@ -1,17 +1,17 @@
 // Deletes a level that would take minutes to replay under new rules. Only the deleted list and a
 // restore may replay it. Work takes no time in a scene, so this is a script.
-import exec
-import web
 import ./slow_game { level, quickest, slowest }
-import ./workshop { call, check, Proposal, publish, send, start, status_of }
+import ./workshop {
+  call, check, delete, impatient, Proposal, publish, start, status_of, stop, store,
+}
 
 fn main() {
-  var server = start()
-  api = web.Client { ..workshop.log_in(), timeout: 20s }
+  server = start()
+  api = impatient(workshop.log_in())
   publish(api, version: 0, quickest())
-  id = send(api, "POST", "/levels", level("Long", moves: 999)).at("id").text()
+  id = store(api, level("Long", moves: 999))
   shown = api.get("/levels/{id}").body
-  check(call(api, "DELETE", "/levels/{id}").status == 204, "the level is deleted")
+  delete(api, id)
 
   slow = Proposal(1, slowest())
   check(status_of(api, "POST", "/rules/preview", slow) == 200, "it doesn't hold up a preview")
@@ -19,5 +19,5 @@ fn main() {
 
   publish(api, version: 2, quickest())
   check(call(api, "POST", "/levels/{id}/restore").body == shown, "it comes back as it was")
-  check(exec.stop(server, :term, 10s) is :exited(0), "the server stops cleanly")
+  stop(server)
 }

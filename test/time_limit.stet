@@ -1,15 +1,14 @@
 // Submits and revises a level that takes minutes to replay. The requests pass their limit of 30 s,
 // and none may save anything, then or later. Work takes no time in a scene, so this is a script.
-import exec
 import tasks
 import ./slow_game { level, slowest }
-import ./workshop { check, publish, send, start, status_of, with_key }
+import ./workshop { check, publish, start, status_of, stop, store, with_key }
 
 fn main() {
   var server = start()
   api = workshop.log_in()
   publish(api, version: 0, slowest())
-  id = send(api, "POST", "/levels", level("Short", moves: 1)).at("id").text()
+  id = store(api, level("Short", moves: 1))
   saved = api.get("/levels").body
 
   long = level("Long", moves: 999)
@@ -28,13 +27,12 @@ fn main() {
     "the key is unused",
   )
 
-  // A clean stop waits for any work that's still going on.
-  check(exec.stop(server, :term, 10s) is :exited(0), "the replays have really ended")
+  stop(server, "the replays have really ended")
   server = start()
   check(api.get("/levels").body == saved, "nothing has reached the disk")
   check(
     status_of(api, "POST", "/levels", level("Short", moves: 1)) == 201,
     "a short level is saved",
   )
-  check(exec.stop(server, :term, 10s) is :exited(0), "the server stops cleanly")
+  stop(server)
 }

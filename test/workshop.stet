@@ -38,6 +38,11 @@ pub fn start() -> exec.Child {
   server
 }
 
+// A clean stop waits for any work that's still going on, so it also shows that there's none.
+pub fn stop(server: exec.Child, what: Literal = "the server stops cleanly") {
+  check(exec.stop(server, :term, 10s) is :exited(0), what)
+}
+
 pub fn log_in() -> web.Client { begin_session("/login", admin) }
 
 fn begin_session(path: Url, login: Login) -> web.Client {
@@ -49,10 +54,12 @@ fn begin_session(path: Url, login: Login) -> web.Client {
 }
 
 // This client gives up well before the server's limit of 30 s, so each answer has to be prompt.
+pub fn impatient(api: web.Client) -> web.Client { web.Client { ..api, timeout: 20s } }
+
 pub fn hire_author(boss: web.Client, name: Str) -> web.Client {
   api = begin_session("/join", Login { name, password: admin.password })
   set_role(boss, name, "author")
-  web.Client { ..api, timeout: 20s }
+  impatient(api)
 }
 
 pub fn set_role(boss: web.Client, name: Str, role: Str) {
@@ -115,6 +122,8 @@ pub fn call(api: web.Client, method: Literal, path: Url) -> web.Response {
   :response(reply) = api.send(path, web.Request { method }) else panic("the server didn't answer")
   reply
 }
+
+pub fn error_code(reply: web.Response) -> Text { json.parse(reply.body).at("error").text() }
 
 pub fn check(holds: Bool, what: Literal) {
   if not holds { panic("expected that {what}") }
