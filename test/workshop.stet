@@ -20,14 +20,15 @@ pub fn Proposal.new(version: Int, ruleset: Ruleset) -> Proposal { Proposal { ver
 
 const admin = Login { name: "boss", password: "a long password" }
 
-// Starts the server, and waits until it says that it's ready.
-pub fn start() -> exec.Child {
+// Starts the server, and waits until it says that it's ready. A new folder gives a new workshop.
+pub fn start(data_folder: Setting = "data") -> exec.Child {
   program = settings.program("PROGRAM") else panic("PROGRAM isn't set")
   options = exec.Start {
     output: :pipe,
     error: :inherit,
     overrides: exec.any_environment(),
     settings: [
+      exec.EnvVar { name: "DATA", value: data_folder },
       exec.EnvVar { name: "ADMIN_NAME", value: "boss" },
       exec.EnvVar { name: "ADMIN_PASSWORD", value: "a long password" },
     ],

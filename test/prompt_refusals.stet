@@ -82,8 +82,9 @@ fn Studio.check_full_workshop(self) {
   check(status_of(@ann, "PUT", "/levels/{@quick}", tiny("Quick")) == 200, "a replacement fits")
 }
 
-fn main() {
-  var server = start()
+// Tries every refusal behind each thing that can hold a change up.
+fn every_refusal() {
+  var server = start("every_refusal")
   boss = workshop.log_in()
   publish(boss, version: 0, quickest())
   ann = hire_author(boss, "ann")
@@ -100,7 +101,7 @@ fn main() {
   for id in [studio.later, studio.long] { delete(ann, id) }
   behind_publishing(boss, version: 1, () => studio.check_refusals())
   _ = exec.stop(server, :kill, 0s)
-  server = start()
+  server = start("every_refusal")
 
   delete_all_but(boss, [studio.quick, studio.shut])
   publish(boss, version: 1, slowest())
@@ -108,4 +109,26 @@ fn main() {
   behind_searches(boss, () => studio.check_refusals())
   studio.check_full_workshop()
   stop(server)
+}
+
+// The version is older or newer than the current one, and a stored level would take minutes.
+fn other_versions() {
+  server = start("other_versions")
+  api = impatient(workshop.log_in())
+  publish(api, version: 0, slowest())
+  publish(api, version: 1, quickest())
+  _ = store(api, level("Long", moves: 999))
+
+  for version in [1, 3] {
+    stale = Proposal(version, slowest())
+    check(status_of(api, "POST", "/rules/preview", stale) == 409, "its preview is refused")
+    check(status_of(api, "PUT", "/rules", stale) == 409, "another version is refused")
+  }
+
+  stop(server)
+}
+
+fn main() {
+  every_refusal()
+  other_versions()
 }
