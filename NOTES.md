@@ -30,8 +30,8 @@
 These are the ones that neither SPEC.md nor README.md gives.
 
 **Playing**
-- One server has one set of rules, for one studio. A new workshop is at version 0 and has no tiles,
-  so nothing is playable until rules are published.
+- One server has one set of rules, for one studio. A new workshop has no tiles, so nothing is
+  playable until rules are published.
 - A tile is known by its symbol, and its name is only a label. Giving it another symbol breaks the
   levels that use the old one.
 - The starting grid doesn't settle before the first move. A move that matches no rule still counts,
@@ -53,27 +53,24 @@ These are the ones that neither SPEC.md nor README.md gives.
   verdicts with no report or new version, and the server doesn't start if it can't save them.
 
 **Reports**
-- A rule change may be published even if it breaks levels. They stop being playable in the same
-  save.
 - "Behaves differently" compares the board and the status that each move ends with, so another route
   through a chain reaction to the same board is no difference.
 - A report leaves a level out of `won_early` if the current rules already win it at the same move.
 - A level that's in both `broken` and `won_early` has its `search` only in `broken`.
 - Publishing reports on the levels as they are then, which may differ from an earlier preview.
-- No report is kept, except as the reply to a repeat. About 400 large levels pass that reply's limit.
+- No report is kept, except as the reply to a repeat. About 400 large levels make one too big.
 
 **Queries**
-- `search`, `deleted` and `verdicts` are exactly `true` or `false`. An empty `playable` is no filter,
-  even with `verdicts=false`.
+- `search`, `deleted` and `verdicts` are exactly `true` or `false`. An empty `playable` is no
+  filter, even with `verdicts=false`.
 - A bad `board_limit` on a preview gets 400 even without `search=true`. Publishing ignores both.
 - One list's `next` gets the first page of the other. The deleted list's works with or without
   verdicts.
 
 **Waiting**
-- A request that runs out of time gets only a 5xx, with nothing of what it had found, so a machine's
-  speed never decides a verdict or a search's result. A save that has begun is waited for, however
-  slow the disk is.
-- Saving or replaying one level may take 30 s, and a publishing 10 minutes.
+- A request that runs out of time reports nothing of what it had found, so a machine's speed never
+  decides a verdict or a search's result. A save that has begun is waited for, however slow the disk
+  is.
 - Only each chain reaction has a limit on its work, and a whole level has none. Once the stored
   levels take over 10 minutes to replay, no rule change goes through until some are deleted.
 - A change that can't go ahead when it arrives is refused without waiting for a replay, a search or
@@ -83,8 +80,8 @@ These are the ones that neither SPEC.md nor README.md gives.
   - One member's requests with the same idempotency key go one at a time, so a repeat that comes
     early waits for its first request to end. If that didn't go through, the repeat is then handled
     as a new request.
-  - One request for each core, and at least two, may search at once. The others wait, so a quick
-    search can run out of time behind long ones. A repair's wait counts as part of its search.
+  - A search waits while too many others are running, so a quick one can run out of time behind long
+    ones. A repair's wait counts as part of its search.
   - Publishing ends by replaying the levels that were saved while it ran. A level that's submitted,
     revised or restored then waits for it, and is played again under the new rules. A repair waits
     too, and then gets 409 `changed`.

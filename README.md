@@ -1,22 +1,30 @@
 # Puzzle Tile Workshop
 
-An HTTP service where designers define tile behavior as small rewrite rules, and every stored
-level's solution is replayed whenever those rules change.
+At a puzzle studio, adjusting one tile can quietly ruin fifty levels. This HTTP service shows which
+ones, before the change is made. Lead designers describe how tiles behave, as small before-and-after
+rules, and level authors store grids with their solutions. When a lead proposes new rules, the
+workshop replays every solution. Its report names the levels that break, the first move where each
+behaves differently, and the levels that are now won early.
 
-## Running it
+Start with the example below. The last section says
+[what's proved, and what's only tested](#whats-proved-and-whats-tested). NOTES.md has the rules that
+must always hold and the finer points, and AGENTS.md is a guide to the code.
 
-Build it with `stet build`, and start it. The first admin comes from the environment.
+## Trying a rule change
 
+Build the server and start it. Its first admin comes from the environment.
+
+    stet build
     ADMIN_NAME=boss ADMIN_PASSWORD='a long password' tmp/main
 
-It listens on 127.0.0.1:8080 and keeps its data in data/. `HOST`, `PORT` and `DATA` change those.
-The first time that a different build starts on that data, it replays every level before it listens.
-
-In another shell, log in, publish rules, submit a level, and ask what immovable crates would break:
+In another shell, log in, and define a command that calls the server.
 
     TOKEN=$(curl -s 127.0.0.1:8080/login --json '{"name": "boss", "password": "a long password"}' |
       sed 's/.*"token":"\([^"]*\)".*/\1/')
     api() { curl -s -X "$1" "127.0.0.1:8080$2" -H "Authorization: Bearer $TOKEN" --json @-; echo; }
+
+Publish a game in which the player pushes crates, crates fall, and every gem has to be collected.
+The `version` is that of the rules which are being replaced, and a new workshop is at version 0.
 
     RULES='{
       "tiles": [
@@ -33,10 +41,56 @@ In another shell, log in, publish rules, submit a level, and ask what immovable 
       "win": [{"tile": "G", "at_most": 0}]
     }'
     echo "{\"version\": 0, \"ruleset\": $RULES}" | api PUT /rules
+
+Store a level. The player moves right four times, pushing the crate into the pit on the way.
+
     echo '{"title": "Pit", "grid": ["@.C.G", "###.#"], "solution": "RRRR"}' | api POST /levels
+
+Now ask what would break if crates couldn't be pushed.
+
     echo "{\"version\": 1, \"ruleset\": $RULES}" | sed 's/"\.@C"/"@C."/' | api POST /rules/preview
 
-The last reply lists "Pit" as `broken`, with its first difference at move 2.
+The reply says that Pit would break, and that it first goes wrong at move 2. Here it's laid out on
+several lines, with the ids left out.
+
+    {"version": 1, "report": {
+      "levels_replayed": 1,
+      "broken": [{
+        "id": "...", "title": "Pit", "author": "...",
+        "before": {"playable": true, "won_early": false, "status": "won", "moves_played": 4},
+        "after": {"playable": false, "won_early": false, "status": "not_won", "moves_played": 4},
+        "first_difference": {
+          "move": 2, "direction": "R",
+          "before": {"board": ["..@.G", "###C#"], "status": "not_won", "chain_steps": 1},
+          "after": {"board": [".@C.G", "###.#"], "status": "not_won", "chain_steps": 0}
+        }
+      }],
+      "won_early": [], "fixed": [], "changed": []
+    }}
+
+A preview saves nothing. Sending the same body to `PUT /rules` would publish the change, return the
+same report, and mark Pit as no longer playable.
+
+## Reading a report
+
+A report sorts the levels that behave differently into four lists.
+
+| List | The levels in it |
+|-|-|
+| `broken` | They're no longer playable |
+| `won_early` | They're now won with moves to spare |
+| `fixed` | They're playable again |
+| `changed` | They're different in some other way |
+
+Each entry has the level's verdict `before` and `after` the change. Its `first_difference` gives the
+move, and the board that each ruleset leaves after it. Move 0 means that the level differs before
+any move is made.
+
+To learn whether a broken level could still be won, use `POST /rules/preview?search=true`. Each
+`broken` entry then also has a [`search`](#how-a-search-works) under the proposed rules. The report
+also gains two lists, of levels that are playable under both rulesets. A level is in `shortcuts` if
+the proposed rules give it a shorter solution, and in `undecided` if either search gave up. Their
+entries have the level's `id`, `title` and `author`, and its searches `before` and `after`.
 
 ## How a level is played
 
@@ -78,21 +132,6 @@ If the last move of a string that was considered has its chain reaction stopped,
 
 ## Routes
 
-Anyone may join, as an `outsider` who sees nothing until a lead gives them a role. The roles above
-that are `author`, `lead` and `admin`, and each includes those before it.
-
-**Leads: give a role by the id that your colleague tells you,** and not by a name in the list of
-members. A stranger can join under a name that looks just like theirs.
-
-Nobody can change their own role, and no password can be changed. **To shut out an account** whose
-owner has left, or whose password has leaked, make it an `outsider`, which also stops the tokens that
-it has. An admin can do that to anyone else, and a restart doesn't give the role back. If it's the
-only admin:
-1. Restart the server with an `ADMIN_NAME` that no account has ever had, and a new `ADMIN_PASSWORD`.
-   Keep others from reaching it until you've finished, since the old admin could demote the new one.
-2. Log in as that new admin, and make the old one an `outsider`.
-3. Look in `GET /members` for any roles that the old admin shouldn't have given, and take them away.
-
 | Route | Who | What |
 |-|-|-|
 | `POST /join`, `POST /login` | anyone | Takes `{name, password}`, and returns a bearer `token` |
@@ -112,34 +151,45 @@ only admin:
 | `POST /levels/:id/repair` | its author, or a lead | Searches, saves the solution if one is found, and returns `{level, search}` |
 | `GET /healthz` | anyone | A readiness check |
 
-Lists take `?limit=` (up to 200) and `?from=`, which is the previous page's `next`. A proposal's
-`version` is the one that it was based on, and it gets 409 if the rules have moved on since.
+Lists take `?limit=`, which is from 1 to 200 and by default 50, and `?from=`, which is the previous
+page's `next`. A proposal's `version` is the one that it was based on, and it gets 409 if the rules
+have moved on since.
 
-A change to the levels or the rules may have an `Idempotency-Key` header. For a day after it has gone
-through, the same request with the same key promptly gets the first reply, and changes nothing. It
-gets 409 `already_done` if that reply was over 1 MiB. If the caller has been demoted since, it gets
-403, or 409 `role_lowered` if they may still use the route. Another request with that key gets 409
-`key_reused`.
+**A publishing goes ahead even if its lead hangs up.** The earlier rules aren't kept, so preview
+first, and save the reply to `GET /rules` if you may want to go back.
 
-A report has four lists: `broken` (no longer playable), `won_early` (now won with moves to spare),
-`fixed` (playable again) and `changed` (different in some other way). Each entry has the level's
-verdict `before` and `after`, and its `first_difference`: the move, and the board that each ruleset
-gives. Move 0 means that it differs before any move is made.
+### Members and roles
 
-With `POST /rules/preview?search=true`, each `broken` entry also has a `search` under the proposed
-rules, and the report has two more lists, of levels that are playable under both rulesets:
-`shortcuts` (the proposed rules give a shorter solution) and `undecided` (either search gave up).
-Their entries have the level's `id`, `title` and `author`, and its searches `before` and `after`.
+Anyone may join, as an `outsider` who sees nothing until a lead gives them a role. The roles above
+that are `author`, `lead` and `admin`, and each includes those before it. A lead can give roles up
+to lead, but only to those below them, so it takes an admin to demote a lead. When someone loses
+access, their levels stay, and so do the roles that they gave.
 
-A repair gets 409 `already_playable` if the level doesn't need one. It gets 409 `changed` if the
-level or the rules changed during its search, and 404 if the level was deleted.
+**Leads: give a role by the id that your colleague tells you,** and not by a name in the list of
+members. A stranger can join under a name that looks just like theirs.
+
+Nobody can change their own role, and no password can be changed. **To shut out an account** whose
+owner has left, or whose password has leaked, make it an `outsider`, which also stops the tokens that
+it has. An admin can do that to anyone else, and a restart doesn't give the role back. If it's the
+only admin:
+1. Restart the server with an `ADMIN_NAME` that no account has ever had, and a new `ADMIN_PASSWORD`.
+   Keep others from reaching it until you've finished, since the old admin could demote the new one.
+2. Log in as that new admin, and make the old one an `outsider`.
+3. Look in `GET /members` for any roles that the old admin shouldn't have given, and take them away.
+
+### Repairing a level
+
+A repair replaces a solution that doesn't win with the shortest one that does, if a search finds
+one. It gets 409 `already_playable` if the level doesn't need it. It gets 409 `changed` if the level
+or the rules changed during its search, and 404 if the level was deleted.
+
+### Deleting and restoring
 
 The last 100 levels to be deleted are kept. They take no part in previews or reports, and don't
-count toward the 5,000. Their ids get 404, except for a restore, which puts a level back in its old
-place in the list. That gets 409 `not_deleted` if the level isn't deleted, 404 if it's gone for
-good, and the same 409 as a new level if the workshop is full. The deleted list and a restore replay
-their levels, so their verdicts are under the current rules. Listing 100 of the largest took 1.5 s
-with 200 rules. A page may take 30 s, and a restore 10 minutes.
+count toward the limit of 5,000 levels. Their ids get 404, except for a restore, which puts a level
+back in its old place in the list. That gets 409 `not_deleted` if the level isn't deleted, 404 if
+it's gone for good, and the same 409 as a new level if the workshop is full. The deleted list and a
+restore replay their levels, so their verdicts are under the current rules.
 
 A page of the deleted list replays no level after its last. So a full one has a `next` just when any
 deleted level follows it, even one that doesn't match `playable`, and the last page may be empty.
@@ -149,17 +199,44 @@ rules. Try a lower `limit`, or ask for `GET /levels?deleted=true&verdicts=false`
 nothing. That gives the same levels in the same order and pages, each without its `verdict`, and you
 can restore one by its `id`. `verdicts=false` gets 400 with `playable`, or on the ordinary list.
 
+### Repeating a request safely
+
+A change to the levels or the rules may have an `Idempotency-Key` header. For a day after it has gone
+through, the same request with the same key promptly gets the first reply, and changes nothing. It
+gets 409 `already_done` if that reply was over 1 MiB. If the caller has been demoted since, it gets
+403, or 409 `role_lowered` if they may still use the route. Another request with that key gets 409
+`key_reused`.
+
+## Running the server
+
+It listens on 127.0.0.1:8080 and keeps its data in data/. `HOST`, `PORT` and `DATA` change those.
+
+**Stop the server before you replace its data,** as when you put back a backup. Otherwise a save
+that got 201 can go missing.
+
+The first time that a different build starts on the data, it replays every level before it listens.
 Once a level has been deleted, a build from before levels could be restored refuses the data.
 
-The limits are 5,000 levels, 32 by 32 tiles, 1,000 moves, 200 rules, 100 winning conditions and a
-`step_limit` of 10,000. A rule change took 150 s and 165 MB with the first four at their limits.
-A new build's first start took 50 s with a workshop of that size.
+### Limits and timings
 
-Solving or repairing may take 30 s, and a preview 10 minutes. With a few rules and the largest grid,
-a search took 1 s and up to 125 MB at the default limit, and 5 s and up to 460 MB at the greatest.
-One request for each core can search at once, so allow that much memory for each.
+The limits are 5,000 levels, 32 by 32 tiles, 1,000 moves, 200 rules, 100 winning conditions and a
+`step_limit` of 10,000.
+
+A preview, a publishing or a restore may take 10 minutes. Saving, replaying, solving or repairing
+one level may take 30 s, and so may a page of the deleted list. Past that, the request gets a 5xx
+and saves nothing.
+
+With the first four sizes at their limits, a rule change took 150 s and 165 MB, and a new build's
+first start took 50 s. Listing 100 of the largest deleted levels took 1.5 s with 200 rules.
+
+With a few rules and the largest grid, a search took 1 s and up to 125 MB at the default limit, and
+5 s and up to 460 MB at the greatest. One request for each core, and at least two, can search at
+once, so allow that much memory for each.
 
 ## What's proved, and what's tested
+
+What's proved holds for every input, and `stet prove --thorough` checks it. What's only tested held
+in the cases that `stet test --thorough --scripts` tries.
 
 ### Proved, for all rules and levels
 
@@ -245,23 +322,24 @@ Three things are left out of every rule below.
   That this keeps saves and logins from waiting is only tested.
 
 ### Only tested
-- Steps, replays and reports against a second, separate model, on random games. The steps include
-  patterns of every length, every symbol and the largest boards. Searches against playing every
+- Steps, replays and reports agree with a second, separate model, on random games. The steps include
+  patterns of every length, every symbol and the largest boards. Searches agree with playing every
   string in that model.
-- Reading and writing JSON, and validating rulesets.
-- Who may call each route, and that no reply to an outsider depends on the rules or the levels.
-- Who may change whose role, for every pair of roles, and that one admin is left when two demote
-  each other at once.
-- Simultaneous writers, even of slow levels, and crashes and disk faults while publishing or while a
-  new build starts. The same for a repair, and edits during its search, and for deleting and
-  restoring.
-- That a deleted level gets 404 from the other routes, and doesn't slow down a rule change.
-- That every kind of repeat, and of refusal for what's stored, comes promptly under slow rules,
-  behind a publishing and behind searches. That requests with one key make one change, even at once
-  or across a crash.
-- That saves and logins go on while many searches are running.
-- That the largest rulesets, levels, searches and reports fit the server's limits.
-- That a request that passes its time limit saves nothing. test/time_limit.stet does that for a
+- JSON is read and written correctly, and a ruleset with a mistake is refused.
+- Each route admits just the roles that it should, and no reply to an outsider depends on the rules
+  or the levels.
+- Each role changes just the roles that it may, and one admin is left when two demote each other at
+  once.
+- The data stays right with simultaneous writers, even of slow levels, and with edits during a
+  repair's search. It survives crashes and disk faults while publishing, repairing, deleting or
+  restoring, and while a new build starts.
+- A deleted level gets 404 from the other routes, and doesn't slow down a rule change.
+- Every kind of repeat, and of refusal for what's stored, comes promptly under slow rules, behind a
+  publishing and behind searches. Requests with one key make one change, even at once or across a
+  crash.
+- Saves and logins go on while many searches are running.
+- The largest rulesets, levels, searches and reports fit the server's limits.
+- A request that passes its time limit saves nothing. test/time_limit.stet does that for a
   level, and test/search_crowd.stet for solving and repairing. The script for a rule change takes 10
   minutes, so it's run by hand, as are slow/search_time_limit.stet for a preview's searches, and
   slow/deleted_time_limit.stet, where the deleted list is stopped at 30 s and a restore isn't:
