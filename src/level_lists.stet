@@ -105,6 +105,6 @@ fn unjudged_page(state: State, listing: Listing) -> Page {
 
   page = state.deleted.all().page(listing.from, listing.limit, (id, kept) => (id, kept))
   levels =
-    page.items.map(((id, kept)) => { LevelView.unjudged(id, kept.title, kept.author, kept.puzzle) })
+    page.items.map(((id, kept)) => LevelView.unjudged(id, kept.title, kept.author, kept.puzzle))
   Page { rules_version: state.version, levels, next: page.next }
 }
